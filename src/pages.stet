@@ -1,0 +1,75 @@
+// The studio's work, which knows nothing of nodes or messages.
+//
+// Each assistant inks one batch of the chapter's pages, and hands them on to the next assistant,
+// who tones them. A page stays on the inker's list until the toner has it, so at any one instant
+// it's on somebody's list. But a view that mixes an old list with a new one can lose it.
+
+pub type Count = Int where 1 <= it <= u32.max_value()
+
+pub data Chapter { pages: Count, assistants: Count }
+
+// The pages from `first` up to, but not including, `end`.
+pub data Pages { first: Int, end: Int }
+
+// What one assistant has done. Pages are worked on in order, so a count says which they are.
+pub data Progress {
+  // These count pages of the assistant's own batch.
+  inked: Size = 0,
+  handed_on: Size = 0,
+  struck_off: Size = 0,
+  // These count pages of the previous assistant's batch.
+  received: Size = 0,
+  toned: Size = 0,
+}
+
+pub type Chore = ink | hand_on | receive | strike_off | tone
+
+pub fn Pages.count(self) -> Int { @end - @first }
+
+// The pages that this assistant inks. Batches differ in size by at most one page.
+pub fn Chapter.batch(self, inker: Size) -> Pages {
+  require inker < @assistants
+
+  (each, spare) = (@pages / @assistants, @pages % @assistants)
+  first = 1 + inker * each + min(inker, spare)
+  Pages { first, end: first + each + Int(inker < spare) }
+}
+
+pub fn Chapter.toner_for(self, inker: Size) -> Size { (inker + 1) % @assistants }
+pub fn Chapter.inker_for(self, toner: Size) -> Size { (toner + @assistants - 1) % @assistants }
+
+// What an assistant who sees these desks may do next.
+pub fn Chapter.chores(self, desks: [Progress], assistant: Size) -> List<Chore> {
+  own = desks[assistant]
+  Chore.all.filter(chore => match chore {
+    :ink => own.inked < @batch(assistant).count()
+    :hand_on => own.handed_on < own.inked
+    :receive => own.received < desks[@inker_for(assistant)].handed_on
+    :strike_off => own.struck_off < desks[@toner_for(assistant)].received
+    :tone => own.toned < own.received
+  })
+}
+
+pub fn Progress.after(self, chore: Chore) -> Progress {
+  match chore {
+    :ink => Progress { ..self, inked: @inked + 1 }
+    :hand_on => Progress { ..self, handed_on: @handed_on + 1 }
+    :receive => Progress { ..self, received: @received + 1 }
+    :strike_off => Progress { ..self, struck_off: @struck_off + 1 }
+    :tone => Progress { ..self, toned: @toned + 1 }
+  }
+}
+
+// The first page that's on nobody's list: its inker has struck it off, and its toner hasn't got it.
+pub fn Chapter.lost_page(self, desks: [Progress]) -> Int? {
+  for inker, progress in desks {
+    received = desks[@toner_for(inker)].received
+    if received < progress.struck_off { return @batch(inker).first + received }
+  }
+
+  none
+}
+
+pub fn Chapter.is_finished(self, desks: [Progress]) -> Bool {
+  desks.sum(desk => desk.toned) == @pages and desks.sum(desk => desk.struck_off) == @pages
+}
