@@ -1,0 +1,40 @@
+// What the nodes store, and what a reader gets back.
+import ./pages { Progress }
+
+// A position in the order of everything that happens. The rules copy steps into views, so that a
+// view can be explained and checked, but they never decide anything by one.
+pub type Step = Size
+
+// One assistant's progress after `version` updates.
+pub data Entry { version: Size, progress: Progress }
+
+// Every assistant's entry, as the desk `taken_by` found them in two matching collects.
+pub data View {
+  entries: List<Entry>,
+  taken_by: Size,
+  started_at: Step,
+  instant: Step,  // This lies between the two collects.
+  finished_at: Step,
+}
+
+// Only the owner makes new versions of a record. Each carries the view that the owner got just
+// before, for a reader to borrow.
+pub data Record { owner: Size, entry: Entry, view: Frozen<View>? }
+
+// Each assistant's record before any update.
+pub fn blank_records(assistants: Size) -> List<Record> {
+  List.filled_by(assistants, owner => Record {
+    owner,
+    entry: Entry { version: 0, progress: Progress {} },
+    view: none,
+  })
+}
+
+pub fn versions(records: [Record]) -> List<Size> { records.map(record => record.entry.version) }
+
+// Keeps the newest record of each assistant. `held` has one for each, in order.
+pub fn keep_newest(edit held: List<Record>, offered: [Record]) {
+  for record in offered {
+    if record.entry.version > held[record.owner].entry.version { held[record.owner] = record }
+  }
+}
