@@ -1,0 +1,87 @@
+// How collects become a view. A scan collects every record again and again, until two collects in a
+// row match, or some assistant has made two updates since the first, and so has a view to lend.
+import ./records { Record, Step, View, blank_records, keep_newest, versions }
+
+// A view, and the reason why it answers a request.
+pub data Glance {
+  desk: Size,
+  requested_at: Step,
+  returned_at: Step,
+  view: Frozen<View>,
+  source: Source,
+  collects: List<List<Size>>,  // The versions that each collect found.
+}
+
+pub type Source = matching_collects | borrowed_from(Size)
+
+pub data Scan {
+  desk: Size,
+  requested_at: Step,
+  collects: List<List<Size>>,  // The versions that each finished collect found.
+  collect_started_at: Step,
+  newest: List<Record>,  // The newest records that any node has sent during this scan.
+}
+
+pub fn Scan.new(desk: Size, assistants: Size, now: Step) -> Scan {
+  Scan {
+    desk,
+    requested_at: now,
+    collects: [],
+    collect_started_at: now,
+    newest: blank_records(assistants),
+  }
+}
+
+pub fn Scan.add_reply(edit self, records: [Record]) { keep_newest(edit @newest, records) }
+
+// Call this once a majority of the nodes have replied. If it returns none, a majority has to store
+// `newest` before the next collect starts. Otherwise a later reader could miss what this one saw.
+pub fn Scan.finish_collect(edit self, now: Step) -> Glance? {
+  found = versions(@newest)
+  is_repeat = @collects.last() is some(previous) and previous == found
+  @collects.push(found)
+
+  if is_repeat {
+    return @glance(Frozen.of(@own_view(now)), :matching_collects, now)
+  }
+
+  lender = try @lender()
+  view = @newest[lender].view else panic("every update carries a view")
+  @glance(view, :borrowed_from(lender), now)
+}
+
+pub fn Scan.start_next_collect(edit self, now: Step) { @collect_started_at = now }
+
+// A majority held these records when the last collect started, and it found nothing newer.
+fn Scan.own_view(self, now: Step) -> View {
+  View {
+    entries: @newest.map(record => record.entry),
+    taken_by: @desk,
+    started_at: @requested_at,
+    instant: @collect_started_at,
+    finished_at: now,
+  }
+}
+
+// One new version isn't enough, since its view may be older than this request. But the first
+// collect shows that this version was still unfinished at the request, and an assistant finishes
+// each update before starting the view for the next.
+fn Scan.lender(self) -> Size? {
+  first = @collects[0]
+  for assistant, record in @newest {
+    if record.entry.version - first[assistant] >= 2 { return assistant }
+  }
+
+  none
+}
+
+fn Scan.glance(self, view: Frozen<View>, source: Source, now: Step) -> Glance {
+  Glance {
+    desk: @desk,
+    requested_at: @requested_at,
+    returned_at: now,
+    view,
+    source,
+    collects: @collects,
+  }
+}
