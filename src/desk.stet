@@ -1,0 +1,134 @@
+// The rules that a desk follows. Any desk can ask for a view, and an assistant's can then publish
+// an update. A desk works in rounds: it sends one request to every node, and waits for a majority.
+import ./node { Reply, Request }
+import ./pages { Progress }
+import ./records { Entry, Record, Step, View }
+import ./scan { Glance, Scan }
+
+pub type Task =
+  | idle
+  | collecting(Scan)
+  | writing_back(Scan)
+  | viewed(Frozen<View>)
+  | writing(Record)
+  | down(Record?)  // An update is saved to disk before it's sent, and stays until it's finished.
+
+// What a reply may complete.
+pub type Outcome = returned(Glance) | finished(Record)
+
+// The assistants' desks are numbered first, and the rest are readers'.
+pub data Desk {
+  id: Size,
+  assistants: Size,
+  task: Task,
+  round: Size,  // This is on disk too, so that no reply from before a crash is taken for a new one.
+  answered: List<Bool>,  // Whether each node has replied in this round.
+}
+
+pub fn Desk.new(id: Size, assistants: Size, nodes: Size) -> Desk {
+  Desk { id, assistants, task: :idle, round: 0, answered: List.filled(nodes, false) }
+}
+
+// What this round asks of each node. It's safe to send again, to those that haven't answered.
+pub fn Desk.request(self) -> Request? {
+  match @task {
+    :collecting(_) => :collect
+    :writing_back(scan) => :store(scan.newest)
+    :writing(record) => :store([record])
+    :idle | :viewed(_) | :down(_) => none
+  }
+}
+
+// Returns false if the desk is busy or down.
+pub fn Desk.ask_for_view(edit self, now: Step) -> Bool {
+  if @task is not :idle | :viewed(_) { return false }
+  @start_round(:collecting(Scan(@id, @assistants, now)))
+  true
+}
+
+// Starts an update. Returns none unless this is an assistant who has just got a view. That view
+// includes the assistant's own last update, so it also gives the next version.
+pub fn Desk.publish(edit self, progress: Progress) -> Record? {
+  :viewed(view) = @task else return none
+  if @id >= @assistants { return none }
+
+  version = view.entries[@id].version + 1
+  record = Record { owner: @id, entry: Entry { version, progress }, view }
+  @start_round(:writing(record))
+  record
+}
+
+pub fn Desk.receive(edit self, node: Size, round: Size, reply: Reply, now: Step) -> Outcome? {
+  if round != @round or not @accept(reply) { return none }
+  @answered[node] = true
+  if 2 * @answered.count(has_answered => has_answered) <= @answered.size { return none }
+  @finish_round(now)
+}
+
+// Returns false if the desk isn't waiting for such a reply.
+fn Desk.accept(edit self, reply: Reply) -> Bool {
+  match reply {
+    :collected(records) => {
+      if edit @task is :collecting(scan) {
+        scan.add_reply(records)
+        return true
+      }
+
+      false
+    }
+    :stored => @task is :writing_back(_) | :writing(_)
+  }
+}
+
+fn Desk.finish_round(edit self, now: Step) -> Outcome? {
+  match @task {
+    :collecting(so_far) => {
+      var scan = so_far
+      if scan.finish_collect(now) is some(glance) {
+        @start_round(:viewed(glance.view))
+        return :returned(glance)
+      }
+
+      @start_round(:writing_back(scan))
+      none
+    }
+    :writing_back(so_far) => {
+      var scan = so_far
+      scan.start_next_collect(now)
+      @start_round(:collecting(scan))
+      none
+    }
+    :writing(record) => {
+      outcome = Outcome.finished(record)
+      @start_round(:idle)
+      outcome
+    }
+    :idle | :viewed(_) | :down(_) => panic("only a desk that's waiting accepts replies")
+  }
+}
+
+// Forgets all that isn't on disk. Returns false if the desk is down already.
+pub fn Desk.crash(edit self) -> Bool {
+  match @task {
+    :down(_) => return false
+    :writing(record) => @start_round(:down(record))
+    :idle | :collecting(_) | :writing_back(_) | :viewed(_) => @start_round(:down(none))
+  }
+
+  true
+}
+
+// An interrupted update has to be finished first. If it were dropped, the next one could reuse its
+// version, or lend a view that's older than the borrower's request. Returns false if the desk is
+// up.
+pub fn Desk.restart(edit self) -> Bool {
+  :down(unfinished) = @task else return false
+  @start_round(if unfinished is some(record) { :writing(record) } else { :idle })
+  true
+}
+
+fn Desk.start_round(edit self, take task: Task) {
+  @task = task
+  @round += 1
+  @answered = List.filled(@answered.size, false)
+}
