@@ -1,0 +1,144 @@
+// The nodes, the desks and the network between them. The caller chooses what happens at each step,
+// so messages may be delayed, reordered, repeated or lost, and any machine may crash at any time.
+import ./desk { Desk }
+import ./node { Node, Reply, Request }
+import ./pages { Progress }
+import ./records { Record, Step }
+import ./scan { Glance }
+
+pub type Machine = node(Size) | desk(Size)
+pub type MessageId = Size
+pub type Body = request(Request) | reply(Reply)
+
+// A request goes from the desk to the node, and its reply comes back with the same round.
+pub data Message { desk: Size, node: Size, round: Size, body: Body }
+
+pub type Action =
+  | ask(desk: Size)
+  | publish(desk: Size, Progress)
+  | resend(desk: Size)
+  | deliver(MessageId)
+  | duplicate(MessageId)
+  | lose(MessageId)
+  | crash(Machine)
+  | restart(Machine)
+
+pub type Event =
+  | asked(desk: Size)
+  | returned(Glance)
+  | published(Record)
+  | finished(Record)
+  | crashed(Machine)
+  | restarted(Machine)
+
+pub type Studio {
+  pub readonly now: Step,
+  pub readonly nodes: List<Node>,
+  pub readonly desks: List<Desk>,
+  pub readonly in_flight: Map<MessageId, Message>,
+  pub readonly sent: Size,  // How many messages have been sent, which is also the next one's id.
+}
+
+pub fn Studio.new(nodes: Size, assistants: Size, readers: Size) -> Studio {
+  require nodes >= 1
+
+  Studio {
+    now: 0,
+    nodes: List.filled(nodes, Node(assistants)),
+    desks: List.filled_by(assistants + readers, id => Desk(id, assistants, nodes)),
+    in_flight: Map(),
+    sent: 0,
+  }
+}
+
+// An action that isn't possible now, such as restarting a machine that's up, only passes the time.
+pub fn Studio.step(edit self, action: Action) -> Event? {
+  @now += 1
+  match action {
+    :ask(desk) => @ask(desk)
+    :publish(desk, progress) => @publish(desk, progress)
+    :crash(machine) => @crash(machine)
+    :restart(machine) => @restart(machine)
+    :deliver(id) => @deliver(try @in_flight.swap_remove(id))
+    :resend(desk) => {
+      @send_requests(desk)
+      none
+    }
+    :duplicate(id) => {
+      @send(try @in_flight.get(id))
+      none
+    }
+    :lose(id) => {
+      _ = @in_flight.swap_remove(id)
+      none
+    }
+  }
+}
+
+fn Studio.ask(edit self, desk: Size) -> Event? {
+  if not @desks[desk].ask_for_view(@now) { return none }
+  @send_requests(desk)
+  :asked(desk)
+}
+
+fn Studio.publish(edit self, desk: Size, progress: Progress) -> Event? {
+  record = try @desks[desk].publish(progress)
+  @send_requests(desk)
+  :published(record)
+}
+
+fn Studio.crash(edit self, machine: Machine) -> Event? {
+  was_up = match machine {
+    :node(node) => replace(edit @nodes[node].is_up, false)
+    :desk(desk) => @desks[desk].crash()
+  }
+
+  if was_up { :crashed(machine) } else { none }
+}
+
+fn Studio.restart(edit self, machine: Machine) -> Event? {
+  match machine {
+    :node(node) => if replace(edit @nodes[node].is_up, true) { return none }
+    :desk(desk) => {
+      if not @desks[desk].restart() { return none }
+      @send_requests(desk)
+    }
+  }
+
+  :restarted(machine)
+}
+
+fn Studio.deliver(edit self, message: Message) -> Event? {
+  match message.body {
+    :request(request) => {
+      if not @nodes[message.node].is_up { return none }
+      reply = @nodes[message.node].answer(request)
+      @send(Message { ..message, body: :reply(reply) })
+      none
+    }
+    :reply(reply) => {
+      round = @desks[message.desk].round
+      outcome = @desks[message.desk].receive(message.node, message.round, reply, @now)
+      if @desks[message.desk].round != round { @send_requests(message.desk) }
+      match try outcome {
+        :returned(glance) => :returned(glance)
+        :finished(record) => :finished(record)
+      }
+    }
+  }
+}
+
+// Sends the desk's request, if it has one, to each node that hasn't answered it.
+fn Studio.send_requests(edit self, desk: Size) {
+  request = @desks[desk].request() else return
+  for node in 0..@nodes.size {
+    if not @desks[desk].answered[node] {
+      @send(Message { desk, node, round: @desks[desk].round, body: :request(request) })
+    }
+  }
+}
+
+fn Studio.send(edit self, take message: Message) {
+  @in_flight[@sent] = message
+  @sent += 1
+}

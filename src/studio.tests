@@ -1,0 +1,99 @@
+// Schedules written by hand, in a studio with three nodes, one assistant and two readers.
+const assistant = 0
+const reader = 1
+const other_reader = 2
+
+// Runs the desk's current round with just these nodes. Its requests to the others stay in flight.
+fn Studio.run_round(edit self, desk: Size, nodes: [Size]) -> Event? {
+  round = @desks[desk].round
+  var last_event: Event? = none
+  loop {
+    ids = @in_flight.filter_map((id, message) => {
+      is_wanted = message.desk == desk and message.round == round and nodes.has(message.node)
+      if is_wanted { id } else { none }
+    })
+
+    id = ids.first() else return last_event
+    last_event = @step(:deliver(id)) else last_event
+  }
+}
+
+fn Studio.finish_glance(edit self, desk: Size, nodes: [Size]) -> Glance {
+  for _ in 0..9 {
+    if @run_round(desk, nodes) is some(:returned(glance)) { return glance }
+  }
+
+  panic("no view was returned")
+}
+
+fn Studio.glance(edit self, desk: Size, nodes: [Size]) -> Glance {
+  expect @step(:ask(desk)) == :asked(desk)
+  @finish_glance(desk, nodes)
+}
+
+// The assistant gets a view from nodes 0 and 1, and publishes an update that no node has yet.
+fn Studio.start_update(edit self) {
+  own = @glance(assistant, [0, 1]).view.entries[assistant]
+  expect @step(:publish(assistant, own.progress.after(:ink))) is some(:published(_))
+}
+
+fn Studio.update(edit self) {
+  @start_update()
+  expect @run_round(assistant, [0, 1]) is some(:finished(_))
+}
+
+fn version_in(glance: Glance) -> Size { glance.view.entries[assistant].version }
+
+test "any majority shows a finished update" {
+  var studio = Studio(3, 1, 2)
+  studio.update()
+  glance = studio.glance(reader, each([0, 1], [0, 2], [1, 2]))
+  expect version_in(glance) == 1 and glance.view.entries[assistant].progress.inked == 1
+}
+
+test "once a reader has seen a crashed assistant's half-made update, every later reader does" {
+  var studio = Studio(3, 1, 2)
+  studio.start_update()
+  expect studio.run_round(assistant, [0]) is none
+  expect studio.step(:crash(:desk(assistant))) is some(:crashed(_))
+
+  expect version_in(studio.glance(other_reader, [1, 2])) == 0
+  expect version_in(studio.glance(reader, [0, 1])) == 1
+  expect version_in(studio.glance(other_reader, [1, 2])) == 1
+}
+
+test "a reader borrows from an assistant who updates twice during its request" {
+  var studio = Studio(3, 1, 2)
+  _ = studio.step(:ask(reader))
+  expect studio.run_round(reader, [1, 2]) is none
+  studio.update()
+  studio.update()
+
+  glance = studio.finish_glance(reader, [1, 2])
+  expect glance.source == :borrowed_from(assistant) and version_in(glance) == 1
+  expect glance.requested_at < glance.view.started_at < glance.view.finished_at < glance.returned_at
+}
+
+test "a view that was taken before the request isn't borrowed" {
+  var studio = Studio(3, 1, 2)
+  studio.start_update()
+  _ = studio.step(:ask(reader))
+  expect studio.run_round(reader, [1, 2]) is none
+  expect studio.run_round(assistant, [0, 1]) is some(:finished(_))
+
+  glance = studio.finish_glance(reader, [1, 2])
+  expect glance.source == :matching_collects and glance.collects == [[0], [1], [1]]
+}
+
+test "a reader waits while a majority is down, and goes on when a node is back with its records" {
+  var studio = Studio(3, 1, 2)
+  studio.update()
+  for node in 0..2 { _ = studio.step(:crash(:node(node))) }
+  _ = studio.step(:ask(reader))
+  expect studio.run_round(reader, [0, 1, 2]) is none
+  expect studio.desks[reader].task is :collecting(_)
+
+  expect studio.step(:restart(:node(1))) == :restarted(:node(1))
+  _ = studio.step(:resend(reader))
+  expect version_in(studio.finish_glance(reader, [1, 2])) == 1
+}
