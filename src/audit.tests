@@ -1,0 +1,96 @@
+// The desks never break a rule, so these tests make up views that do.
+import ./records { Entry }
+import ./samples { record_of, records_at }
+
+const reader = 2
+
+// Two assistants, whose records are on the only node.
+fn Audit.see(edit self, now: Step, held: [Size], event: Event?) {
+  @observe(now, [Node { records: records_at(held) }], event)
+}
+
+fn glance_at(desk: Size, versions: [Size], asked: Step, instant: Step, returned: Step) -> Glance {
+  entries = records_at(versions).map(record => record.entry)
+  view = View { entries, taken_by: desk, started_at: asked, instant, finished_at: returned }
+  Glance {
+    desk,
+    requested_at: asked,
+    returned_at: returned,
+    view: Frozen.of(view),
+    source: :matching_collects,
+    collects: [copy versions, copy versions],
+  }
+}
+
+// The reader asks at step 1. Assistant 0's update is made at step 6, and assistant 1's at step 7.
+fn audit_of_two_updates() -> Audit {
+  var audit = Audit(Chapter { pages: 2, assistants: 2 }, 3)
+  audit.see(1, [0, 0], :asked(reader))
+  audit.see(2, [0, 0], :asked(0))
+  audit.see(3, [0, 0], :returned(glance_at(0, [0, 0], 2, 2, 3)))
+  audit.see(4, [0, 0], :published(record_of(0, 1)))
+  audit.see(5, [0, 0], :published(record_of(1, 1)))
+  audit.see(6, [1, 0], none)
+  audit.see(7, [1, 1], none)
+  audit
+}
+
+fn Audit.see_glance(edit self, glance: Glance) {
+  @see(glance.returned_at, [1, 1], :returned(glance))
+}
+
+test "a view passes only with an instant at which it was true" {
+  (first, second, instant) = (each(0..2), each(0..2), each(0..12))
+  var audit = audit_of_two_updates()
+  glance = glance_at(reader, [first, second], 1, instant, 10)
+  if 1 <= instant <= 10 and first == Int(instant >= 6) and second == Int(instant >= 7) {
+    expect audit.see_glance(glance) succeeds
+  } else {
+    expect audit.see_glance(glance) fails :not_instantaneous
+  }
+}
+
+test "a view that misses a finished update is caught" {
+  var audit = audit_of_two_updates()
+  audit.see(8, [1, 1], :finished(record_of(1, 1)))
+  audit.see(9, [1, 1], :asked(reader))
+  expect audit.see_glance(glance_at(reader, [1, 0], 9, 9, 10)) fails :stale
+}
+
+test "two views that are each newer for one assistant are caught" {
+  var audit = audit_of_two_updates()
+  audit.see_glance(glance_at(reader, [1, 0], 1, 6, 10))
+  expect audit.see_glance(glance_at(reader, [0, 1], 1, 6, 11)) fails :unordered
+}
+
+test "a borrowed view passes only if the lender took it during the request" {
+  var audit = audit_of_two_updates()
+  lent = glance_at(0, [0, 0], 2, 2, 3).view
+  borrowed = Glance { ..glance_at(reader, [1, 0], 1, 2, 10), view: lent, source: :borrowed_from(0) }
+  expect audit.see_glance(borrowed) succeeds
+  expect audit.see_glance(Glance { ..borrowed, source: :borrowed_from(1) }) fails :badly_borrowed
+
+  audit.see(11, [1, 1], :asked(reader))
+  expect audit.see_glance(Glance {
+    ..borrowed,
+    requested_at: 11,
+    returned_at: 12,
+  }) fails :badly_borrowed
+}
+
+test "an update that nobody published is caught" {
+  var audit = audit_of_two_updates()
+  expect audit.see_glance(glance_at(reader, [2, 1], 1, 8, 10)) fails :invented
+}
+
+test "a lost page is caught" {
+  var audit = Audit(Chapter { pages: 2, assistants: 2 }, 3)
+  var record = record_of(0, 1)
+  record.entry.progress.struck_off = 1
+  audit.see(1, [1, 0], :published(record))
+  audit.see(2, [1, 0], :asked(reader))
+
+  var glance = glance_at(reader, [1, 0], 2, 2, 3)
+  glance.view.edit_value(view => view.entries[0] = record.entry)
+  expect audit.see(3, [1, 0], :returned(glance)) fails :lost_page
+}
