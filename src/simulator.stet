@@ -1,0 +1,162 @@
+// Runs a studio through one chapter, on a schedule that's drawn from a seed. Assistants do their
+// chores and readers keep looking, each until they see the chapter finished.
+import random
+import ./audit { Audit }
+import ./pages { Chapter, Chore, Count, Progress }
+import ./records { Step, View }
+import ./studio { Action, Event, MessageId, Studio }
+
+// These times, in simulated ticks, only decide the order of the steps. Readers are further from the
+// nodes than assistants are, so that they often have to borrow.
+const assistant_delay = 10
+const reader_delay = 50
+const straggler_percent = 10
+const straggler_factor = 8
+const busy_pause = 10
+const idle_pause = 300
+const resend_after = 200
+
+pub data Settings { chapter: Chapter, readers: Size, nodes: Count, seed: Int }
+
+pub data Summary {
+  steps: Size = 0,
+  messages: Size = 0,
+  updates: Size = 0,
+  views: Size = 0,
+  borrowed_views: Size = 0,
+  most_collects: Size = 0,
+}
+
+type Task =
+  | carry(MessageId)
+  | wake(desk: Size, round: Size)  // This lapses if the desk goes on to another round.
+
+type Timer { due: Int, task: Task }
+
+type Simulator {
+  settings: Settings,
+  studio: Studio,
+  rng: random.Rng,
+  tick: Int = 0,
+  timers: Heap<Timer> = Heap(),
+  // The messages, and each desk's round, that already have their timers.
+  timed_messages: Size = 0,
+  timed_rounds: List<Size?>,
+}
+
+// Passes each event to `report`. It fails with a Violation just after a view that breaks a rule.
+pub fn run<E>(settings: Settings, report: fn(Step, Event) fails E) -> Summary {
+  var simulator = Simulator(settings), summary = Summary {}
+  var audit = Audit(settings.chapter, simulator.studio.desks.size)
+  while simulator.next_action() is some(action) {
+    event = simulator.studio.step(action)
+    if event is some(happened) {
+      report(simulator.studio.now, happened)
+      summary.count(happened)
+    }
+
+    audit.observe(simulator.studio.now, simulator.studio.nodes, event)
+  }
+
+  Summary { ..summary, steps: simulator.studio.now, messages: simulator.studio.sent }
+}
+
+fn Summary.count(edit self, event: Event) {
+  match event {
+    :returned(glance) => {
+      @views += 1
+      if glance.source is :borrowed_from(_) { @borrowed_views += 1 }
+      @most_collects = max(@most_collects, glance.collects.size)
+    }
+    :finished(_) => @updates += 1
+    :asked(_) | :published(_) | :crashed(_) | :restarted(_) => {}
+  }
+}
+
+fn Simulator.new(settings: Settings) -> Simulator {
+  studio = Studio(settings.nodes, settings.chapter.assistants, settings.readers)
+  timed_rounds = List.filled<Size?>(studio.desks.size, none)
+  Simulator { settings, studio, rng: random.new(settings.seed), timed_rounds }
+}
+
+// Returns none when nothing is left to happen.
+fn Simulator.next_action(edit self) -> Action? {
+  @time_new_messages()
+  @time_new_rounds()
+  loop {
+    timer = try @timers.pop(is_sooner)
+    @tick = timer.due
+    if @action_for(timer.task) is some(action) { return action }
+  }
+}
+
+fn is_sooner(a: Timer, b: Timer) -> Bool { a.due < b.due }
+
+fn Simulator.schedule(edit self, delay: Int, task: Task) {
+  @timers.push(Timer { due: @tick + delay, task }, is_sooner)
+}
+
+fn Simulator.happens(edit self, percent: Int) -> Bool { @rng.below(100) < percent }
+fn Simulator.up_to(edit self, ticks: Int) -> Int { 1 + @rng.below(ticks) }
+fn Simulator.is_assistant(self, desk: Size) -> Bool { desk < @settings.chapter.assistants }
+
+fn Simulator.time_new_messages(edit self) {
+  for id in @timed_messages..@studio.sent {
+    var longest = if @is_assistant(@studio.in_flight[id].desk) {
+      assistant_delay
+    } else {
+      reader_delay
+    }
+
+    if @happens(straggler_percent) { longest *= straggler_factor }
+    @schedule(@up_to(longest), :carry(id))
+  }
+
+  @timed_messages = @studio.sent
+}
+
+fn Simulator.time_new_rounds(edit self) {
+  for desk in 0..@studio.desks.size {
+    round = @studio.desks[desk].round
+    if @timed_rounds[desk] == round { continue }
+    @timed_rounds[desk] = round
+    @schedule(@pause(desk), :wake(desk, round))
+  }
+}
+
+fn Simulator.pause(edit self, desk: Size) -> Int {
+  match @studio.desks[desk].task {
+    :collecting(_) | :writing_back(_) | :writing(_) => resend_after
+    :viewed(view) if @chores(desk, view).is_empty() => @up_to(idle_pause)
+    :viewed(_) | :idle | :down(_) => @up_to(busy_pause)
+  }
+}
+
+fn Simulator.action_for(edit self, task: Task) -> Action? {
+  match task {
+    :carry(id) => :deliver(id)
+    :wake(desk, round) => if @studio.desks[desk].round == round { @wake(desk, round) } else { none }
+  }
+}
+
+fn Simulator.wake(edit self, desk: Size, round: Size) -> Action? {
+  match @studio.desks[desk].task {
+    :down(_) => none
+    :idle => :ask(desk)
+    :viewed(view) => {
+      if @settings.chapter.is_finished(progress_in(view)) { return none }
+      chore = @rng.choice(@chores(desk, view)) else return :ask(desk)
+      :publish(desk, view.entries[desk].progress.after(chore))
+    }
+    :collecting(_) | :writing_back(_) | :writing(_) => {
+      @schedule(resend_after, :wake(desk, round))
+      :resend(desk)
+    }
+  }
+}
+
+fn Simulator.chores(self, desk: Size, view: View) -> List<Chore> {
+  if @is_assistant(desk) { @settings.chapter.chores(progress_in(view), desk) } else { [] }
+}
+
+fn progress_in(view: View) -> List<Progress> { view.entries.map(entry => entry.progress) }
