@@ -1,0 +1,107 @@
+// Puts a run into words.
+import ./pages { Chapter, Pages, Progress }
+import ./records { Step }
+import ./scan { Glance }
+import ./simulator { Settings, Summary }
+import ./studio { Event, Machine }
+
+const names: List<Text> = ["Aki", "Ben", "Chie", "Dai", "Emi", "Fumi", "Gen", "Hana"]
+const step_width = 6
+
+pub fn heading(settings: Settings) -> Text {
+  pages = settings.chapter.pages.with_noun("page", "pages")
+  assistants = settings.chapter.assistants.with_noun("assistant", "assistants")
+  readers = settings.readers.with_noun("reader", "readers")
+  nodes = settings.nodes.with_noun("node", "nodes")
+  "{pages}, {assistants}, {readers}, {nodes}, seed {settings.seed}"
+}
+
+// Returns none for a request, which is reported with its view.
+pub fn describe(chapter: Chapter, step: Step, event: Event) -> Text? {
+  lines: List<Text> = match event {
+    :asked(_) => return none
+    :returned(glance) => glance_lines(chapter, glance)
+    :published(record) => {
+      list = page_list(chapter, record.owner, record.entry.progress)
+      ["{name(chapter, record.owner)} starts update {record.entry.version}: {list}"]
+    }
+    :finished(record) => ["{name(chapter, record.owner)} finishes update {record.entry.version}"]
+    :crashed(machine) => ["{machine_name(chapter, machine)} crashes"]
+    :restarted(machine) => ["{machine_name(chapter, machine)} restarts"]
+  }
+
+  margin = "{step}".pad_start(step_width)
+  "{margin}  {lines.join("\n" + " ".repeat(margin.size + 4))}"
+}
+
+pub fn closing(summary: Summary) -> Text {
+  """
+    The chapter is finished, after {summary.updates} updates, {summary.messages} messages and {summary.steps} steps.
+    All {summary.views} views passed the audit. Borrowed: {summary.borrowed_views}. Most collects for one view: {summary.most_collects}.
+    """
+}
+
+fn glance_lines(chapter: Chapter, glance: Glance) -> List<Text> {
+  var lines: List<Text> = [
+    "{name(chapter, glance.desk)} gets the view asked for at step {glance.requested_at}",
+  ]
+  for assistant, entry in glance.view.entries {
+    list = page_list(chapter, assistant, entry.progress)
+    lines.push("{name(chapter, assistant)} at update {entry.version}: {list}")
+  }
+
+  collects = glance.collects.map(found => "({found.map(version => "{version}").join(" ")})")
+  lines.push("Collected {collects.join(" ")}.")
+  lines + justification(chapter, glance)
+}
+
+fn justification(chapter: Chapter, glance: Glance) -> List<Text> {
+  view = glance.view
+  match glance.source {
+    :matching_collects => [
+      "The last two match, so the desks stood this way at step {view.instant}.",
+    ]
+    :borrowed_from(lender) => {
+      (first, last) =
+        (glance.collects[0][lender], glance.collects[glance.collects.size - 1][lender])
+      taken = "{name(chapter, view.taken_by)} took it in steps {view.started_at}-{view.finished_at}"
+      [
+        "{name(chapter, lender)} went from update {first} to {last}, so this view is borrowed from update {last}.",
+        "{taken}, within this request. The desks stood this way at step {view.instant}.",
+      ]
+    }
+  }
+}
+
+// The pages on an assistant's list, as in "inked 2; handed on 1; toned 5-6".
+fn page_list(chapter: Chapter, assistant: Size, progress: Progress) -> Text {
+  own = chapter.batch(assistant)
+  incoming = chapter.batch(chapter.inker_for(assistant))
+  piles = [
+    pile("penciled", own, progress.inked, own.count()),
+    pile("inked", own, progress.handed_on, progress.inked),
+    pile("handed on", own, progress.struck_off, progress.handed_on),
+    pile("received", incoming, progress.toned, progress.received),
+    pile("toned", incoming, 0, progress.toned),
+  ].filter_map(text => text)
+  if piles.is_empty() { "no pages" } else { piles.join("; ") }
+}
+
+// Names the pages of a batch from position `from` up to `to`, if there are any.
+fn pile(stage: Str, batch: Pages, from: Int, to: Int) -> Text? {
+  (first, last) = (batch.first + from, batch.first + to - 1)
+  if first > last { return none }
+  if first == last { "{stage} {first}" } else { "{stage} {first}-{last}" }
+}
+
+fn name(chapter: Chapter, desk: Size) -> Text {
+  if desk >= chapter.assistants { return "Reader {desk - chapter.assistants + 1}" }
+  if desk < names.size { names[desk] } else { "Assistant {desk + 1}" }
+}
+
+fn machine_name(chapter: Chapter, machine: Machine) -> Text {
+  match machine {
+    :node(node) => "Node {node + 1}"
+    :desk(desk) => "{name(chapter, desk)}'s desk"
+  }
+}
