@@ -3,17 +3,21 @@ import cli
 import io
 import ./pages { Chapter, Count }
 import ./report
-import ./simulator { Settings }
+import ./simulator { Faults, MessagePercent, Percent, Settings }
 
 // Simulates a manga studio, and prints each view of its desks with the reason to trust it.
 data Options {
-  pages: Count = 6,       // pages in the chapter
-  assistants: Count = 3,  // assistants, who each own one record
-  readers: u32 = 2,       // readers, who only look
-  nodes: Count = 5,       // nodes that store the records
-  seed: Int = 1,          // the same seed repeats a run
-  quiet: Bool,            // print only the heading and the summary
-}
+  pages: Count = 6,             // pages in the chapter
+  assistants: Count = 3,        // assistants, who each own one record
+  readers: u32 = 2,             // readers, who only look
+  nodes: Count = 5,             // nodes that store the records
+  seed: Int = 1,                // the same seed repeats a run
+  loss: MessagePercent = 5,     // percent of messages that are lost
+  repeats: MessagePercent = 5,  // percent of messages that arrive twice
+  crashes: Percent = 20,        // percent of updates during which a node or a desk crashes
+  dead_nodes: u32 = 0,          // nodes that fail for good
+  quiet: Bool,                  // print only the heading and the summary
+} where dead_nodes <= nodes, "--dead-nodes is more than --nodes"
 
 Options is cli.Cli
 
@@ -23,6 +27,7 @@ fn Options.settings(self) -> Settings {
     readers: @readers,
     nodes: @nodes,
     seed: @seed,
+    faults: Faults { loss: @loss, repeats: @repeats, crashes: @crashes, dead_nodes: @dead_nodes },
   }
 }
 
@@ -41,5 +46,5 @@ fn main() -> u8 {
   }
 
   Console.print(report.closing(summary))
-  0
+  if summary.is_finished { 0 } else { 3 }
 }

@@ -1,11 +1,14 @@
 // These tests run the real main on a simulated machine.
 import server/scenarios { CommandResult, run_command }
 
+const lone_assistant = "--pages 1 --assistants 1 --readers 0 --nodes 1"
+const no_faults = "--loss 0 --repeats 0 --crashes 0"
+
 fn with_tool(scene: fn()) { scenarios.run(main, autostart: false, scene) }
 
 test "a lone assistant's run begins with a view and an update" with scenarios {
   with_tool(() => {
-    result = run_command("--pages 1 --assistants 1 --readers 0 --nodes 1")
+    result = run_command("{lone_assistant} {no_faults}")
     expect result.exit_code == 0
     expect result.stdout.lines()[..7] == [
       "1 page, 1 assistant, 0 readers, 1 node, seed 1",
@@ -21,16 +24,34 @@ test "a lone assistant's run begins with a view and an update" with scenarios {
 
 test "a quiet run prints only the heading and the summary" with scenarios {
   with_tool(() => {
-    expect run_command("--pages 1 --assistants 1 --readers 0 --nodes 1 --quiet") == CommandResult {
+    expect run_command("{lone_assistant} {no_faults} --quiet") == CommandResult {
       stdout: "1 page, 1 assistant, 0 readers, 1 node, seed 1\n"
-        + "The chapter is finished, after 5 updates, 46 messages and 57 steps.\n"
-        + "All 6 views passed the audit. Borrowed: 0. Most collects for one view: 2.\n",
+        + "The chapter is finished. Every view passed the audit.\n"
+        + "Views: 6. Borrowed: 0. Most collects for one view: 2.\n"
+        + "Updates: 5. Crashes: 0. Messages: 46. Steps: 57.\n",
     }
   })
 }
 
+test "a run that loses its majority says so, and exits with 3" with scenarios {
+  with_tool(() => {
+    result = run_command("--dead-nodes 3")
+    expect result.exit_code == 3 and result.stdout.contains("Work has stopped")
+  })
+}
+
 test "a number that's out of range is refused" with scenarios {
-  arguments = each("--pages 0", "--assistants 0", "--nodes 0", "--readers=-1", "--seed x")
+  arguments = each(
+    "--pages 0",
+    "--assistants 0",
+    "--nodes 0",
+    "--readers=-1",
+    "--seed x",
+    "--loss 100",
+    "--repeats 100",
+    "--crashes 101",
+    "--dead-nodes 6",
+  )
   with_tool(() => {
     result = run_command(arguments)
     expect result.exit_code == 2 and result.stdout == "" and result.stderr.starts_with("glance: ")

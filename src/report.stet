@@ -35,10 +35,19 @@ pub fn describe(chapter: Chapter, step: Step, event: Event) -> Text? {
 }
 
 pub fn closing(summary: Summary) -> Text {
-  """
-    The chapter is finished, after {summary.updates} updates, {summary.messages} messages and {summary.steps} steps.
-    All {summary.views} views passed the audit. Borrowed: {summary.borrowed_views}. Most collects for one view: {summary.most_collects}.
-    """
+  ending = if summary.is_finished {
+    "The chapter is finished."
+  } else {
+    "Work has stopped, because no majority of the nodes is left."
+  }
+
+  [
+    "{ending} Every view passed the audit.",
+    "Views: {summary.views}. Borrowed: {summary.borrowed_views}. "
+      + "Most collects for one view: {summary.most_collects}.",
+    "Updates: {summary.updates}. Crashes: {summary.crashes}. "
+      + "Messages: {summary.messages}. Steps: {summary.steps}.",
+  ].join("\n")
 }
 
 fn glance_lines(chapter: Chapter, glance: Glance) -> List<Text> {

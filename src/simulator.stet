@@ -4,7 +4,7 @@ import random
 import ./audit { Audit }
 import ./pages { Chapter, Chore, Count, Progress }
 import ./records { Step, View }
-import ./studio { Action, Event, MessageId, Studio }
+import ./studio { Action, Event, Machine, MessageId, Studio }
 
 // These times, in simulated ticks, only decide the order of the steps. Readers are further from the
 // nodes than assistants are, so that they often have to borrow.
@@ -15,13 +15,35 @@ const straggler_factor = 8
 const busy_pause = 10
 const idle_pause = 300
 const resend_after = 200
+const crash_delay = 6
+const longest_outage = 400
 
-pub data Settings { chapter: Chapter, readers: Size, nodes: Count, seed: Int }
+pub type Percent = Int where 0 <= it <= 100
+
+// If every message were lost or repeated, a run would never end.
+pub type MessagePercent = Int where 0 <= it <= 99
+
+pub data Faults {
+  loss: MessagePercent = 0,
+  repeats: MessagePercent = 0,
+  crashes: Percent = 0,  // The chance that a machine crashes just after an update starts.
+  dead_nodes: Size = 0,  // How many nodes fail for good, each just after some update starts.
+}
+
+pub data Settings {
+  chapter: Chapter,
+  readers: Size,
+  nodes: Count,
+  seed: Int,
+  faults: Faults = Faults {},
+} where faults.dead_nodes <= nodes
 
 pub data Summary {
+  is_finished: Bool = false,  // Whether every desk saw the chapter finished.
   steps: Size = 0,
   messages: Size = 0,
   updates: Size = 0,
+  crashes: Size = 0,
   views: Size = 0,
   borrowed_views: Size = 0,
   most_collects: Size = 0,
@@ -29,6 +51,9 @@ pub data Summary {
 
 type Task =
   | carry(MessageId)
+  | act(Action)
+  | kill(node: Size)
+  | restart(Machine)
   | wake(desk: Size, round: Size)  // This lapses if the desk goes on to another round.
 
 type Timer { due: Int, task: Task }
@@ -42,6 +67,9 @@ type Simulator {
   // The messages, and each desk's round, that already have their timers.
   timed_messages: Size = 0,
   timed_rounds: List<Size?>,
+  updates_started: Size = 0,
+  fatal_updates: List<Int>,  // For each node that's to die, the update after which it does.
+  dead_nodes: Set<Size> = Set(),
 }
 
 // Passes each event to `report`. It fails with a Violation just after a view that breaks a rule.
@@ -53,12 +81,18 @@ pub fn run<E>(settings: Settings, report: fn(Step, Event) fails E) -> Summary {
     if event is some(happened) {
       report(simulator.studio.now, happened)
       summary.count(happened)
+      simulator.plan_faults(happened)
     }
 
     audit.observe(simulator.studio.now, simulator.studio.nodes, event)
   }
 
-  Summary { ..summary, steps: simulator.studio.now, messages: simulator.studio.sent }
+  Summary {
+    ..summary,
+    is_finished: simulator.is_finished(),
+    steps: simulator.studio.now,
+    messages: simulator.studio.sent,
+  }
 }
 
 fn Summary.count(edit self, event: Event) {
@@ -69,14 +103,24 @@ fn Summary.count(edit self, event: Event) {
       @most_collects = max(@most_collects, glance.collects.size)
     }
     :finished(_) => @updates += 1
-    :asked(_) | :published(_) | :crashed(_) | :restarted(_) => {}
+    :crashed(_) => @crashes += 1
+    :asked(_) | :published(_) | :restarted(_) => {}
   }
 }
 
 fn Simulator.new(settings: Settings) -> Simulator {
   studio = Studio(settings.nodes, settings.chapter.assistants, settings.readers)
   timed_rounds = List.filled<Size?>(studio.desks.size, none)
-  Simulator { settings, studio, rng: random.new(settings.seed), timed_rounds }
+  var rng = random.new(settings.seed)
+  updates = settings.chapter.pages * Chore.all.size
+  fatal_updates = List.filled_by(settings.faults.dead_nodes, _ => 1 + rng.below(updates))
+  Simulator { settings, studio, rng, timed_rounds, fatal_updates }
+}
+
+fn Simulator.is_finished(self) -> Bool {
+  @studio.desks.all(desk => {
+    desk.task is :viewed(view) and @settings.chapter.is_finished(progress_in(view))
+  })
 }
 
 // Returns none when nothing is left to happen.
@@ -134,9 +178,23 @@ fn Simulator.pause(edit self, desk: Size) -> Int {
 
 fn Simulator.action_for(edit self, task: Task) -> Action? {
   match task {
-    :carry(id) => :deliver(id)
+    :carry(id) => @carry(id)
+    :act(action) => action
+    :kill(node) => {
+      @dead_nodes.add(node)
+      :crash(:node(node))
+    }
+    :restart(:node(node)) if @dead_nodes.has(node) => none
+    :restart(machine) => :restart(machine)
     :wake(desk, round) => if @studio.desks[desk].round == round { @wake(desk, round) } else { none }
   }
+}
+
+fn Simulator.carry(edit self, id: MessageId) -> Action {
+  if @happens(@settings.faults.loss) { return :lose(id) }
+  if not @happens(@settings.faults.repeats) { return :deliver(id) }
+  @schedule(0, :act(:deliver(id)))
+  :duplicate(id)
 }
 
 fn Simulator.wake(edit self, desk: Size, round: Size) -> Action? {
@@ -149,9 +207,37 @@ fn Simulator.wake(edit self, desk: Size, round: Size) -> Action? {
       :publish(desk, view.entries[desk].progress.after(chore))
     }
     :collecting(_) | :writing_back(_) | :writing(_) => {
+      // A real desk would keep trying, but without a majority the run would never end.
+      if 2 * @dead_nodes.size >= @settings.nodes { return none }
       @schedule(resend_after, :wake(desk, round))
       :resend(desk)
     }
+  }
+}
+
+// Crashes come while an update is on its way to the nodes, which is when they can do most harm.
+fn Simulator.plan_faults(edit self, event: Event) {
+  match event {
+    :published(record) => {
+      @updates_started += 1
+      for node in 0..@fatal_updates.size {
+        if @fatal_updates[node] == @updates_started { @schedule(@up_to(crash_delay), :kill(node)) }
+      }
+
+      if @happens(@settings.faults.crashes) {
+        @schedule(@up_to(crash_delay), :act(:crash(@pick_victim(record.owner))))
+      }
+    }
+    :crashed(machine) => @schedule(@up_to(longest_outage), :restart(machine))
+    :asked(_) | :returned(_) | :finished(_) | :restarted(_) => {}
+  }
+}
+
+fn Simulator.pick_victim(edit self, writer: Size) -> Machine {
+  match @rng.below(3) {
+    0 => :desk(writer)
+    1 => :desk(@rng.below(@studio.desks.size))
+    else => :node(@rng.below(@settings.nodes))
   }
 }
 

@@ -1,6 +1,9 @@
 type Few = Int where 1 <= it <= 5
 type Readers = Int where 0 <= it <= 3
 
+// Higher rates only make a run long. There's a plain test of the highest.
+type Rate = Int where 0 <= it <= 40
+
 const usual = Settings {
   chapter: Chapter { pages: 6, assistants: 3 },
   readers: 2,
@@ -20,20 +23,54 @@ test "every desk sees the chapter finished, and no view breaks a rule" (
   assistants: Few,
   readers: Readers,
   nodes: Few,
+  loss: Rate,
+  repeats: Rate,
+  crashes: Percent,
+  has_deaths: Bool,
   seed: Int,
 ) {
   chapter = Chapter { pages, assistants }
+  dead_nodes = if has_deaths { (nodes - 1) / 2 } else { 0 }
+  faults = Faults { loss, repeats, crashes, dead_nodes }
   var has_seen_the_end = List.filled(assistants + readers, false)
-  summary = run(Settings { chapter, readers, nodes, seed }, (_, event) => {
+  summary = run(Settings { chapter, readers, nodes, seed, faults }, (_, event) => {
     if event is :returned(glance) {
       has_seen_the_end[glance.desk] =
         glance.view.entries.sum(entry => entry.progress.toned) == pages
     }
   })
 
-  expect has_seen_the_end.all(has_seen => has_seen)
+  expect summary.is_finished and has_seen_the_end.all(has_seen => has_seen)
   expect summary.updates == 5 * pages
   expect summary.most_collects <= assistants + 2
+}
+
+test "a run ends at the highest rate of each fault" {
+  faults = each(Faults { loss: 99 }, Faults { repeats: 99 }, Faults { crashes: 100 })
+  chapter = Chapter { pages: 1, assistants: 1 }
+  expect run(Settings { chapter, readers: 0, nodes: 1, seed: 1, faults }, (_, _) => {}).is_finished
+}
+
+test "without a majority the work stops, and no view breaks a rule" {
+  (nodes, dead_nodes) = each((1, 1), (4, 2), (5, 3), (5, 5))
+  faults = Faults { loss: 5, crashes: 20, dead_nodes }
+  expect not run(Settings { ..usual, nodes, faults, seed: each(1..=5) }, (_, _) => {}).is_finished
+}
+
+test "crashes hit nodes, readers, and assistants in the middle of an update" {
+  var is_updating = List.filled(5, false), victims = Set<Text>()
+  for (_, event) in events_of(Settings { ..usual, faults: Faults { crashes: 100 } }) {
+    match event {
+      :published(record) => is_updating[record.owner] = true
+      :finished(record) => is_updating[record.owner] = false
+      :crashed(:node(_)) => victims.add("node")
+      :crashed(:desk(desk)) if desk >= 3 => victims.add("reader")
+      :crashed(:desk(desk)) if is_updating[desk] => victims.add("writer")
+      else => {}
+    }
+  }
+
+  expect victims.size == 3
 }
 
 test "the usual studio has both kinds of view" {

@@ -12,9 +12,11 @@ expect_text() {
 cmp first second
 expect_text first 'The last two match'
 expect_text first 'so this view is borrowed'
-expect_text first 'The chapter is finished, after 30 updates'
+expect_text first 'crashes'
+expect_text first 'The chapter is finished. Every view passed the audit.'
+expect_text first 'Updates: 30.'
 
 # Every view is printed, and has one justification.
 views=$(grep -c 'gets the view' first)
 [ "$(grep -c 'desks stood this way' first)" = "$views" ]
-expect_text first "All $views views passed the audit"
+expect_text first "Views: $views."
