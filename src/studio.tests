@@ -1,4 +1,8 @@
-// Schedules written by hand, in a studio with three nodes, one assistant and two readers.
+import random
+import ./audit { Audit }
+import ./pages { Chapter }
+
+// The schedules that are written by hand have three nodes, one assistant and two readers.
 const assistant = 0
 const reader = 1
 const other_reader = 2
@@ -96,4 +100,50 @@ test "a reader waits while a majority is down, and goes on when a node is back w
   expect studio.step(:restart(:node(1))) == :restarted(:node(1))
   _ = studio.step(:resend(reader))
   expect version_in(studio.finish_glance(reader, [1, 2])) == 1
+}
+
+// What an unkind network might do next for this desk, if it can only reach these nodes.
+fn Studio.unkind_action(self, edit rng: random.Rng, desk: Size, reachable: [Size]) -> Action {
+  match rng.below(100) {
+    0 => return :crash(:desk(desk))
+    1 => return :crash(:node(rng.below(@nodes.size)))
+    2..=6 => return :restart(:node(rng.below(@nodes.size)))
+    else => {}
+  }
+
+  own = @desks[desk]
+  match own.task {
+    :down(_) => :restart(:desk(desk))
+    :viewed(view) if desk < own.assistants =>
+      :publish(desk, view.entries[desk].progress.after(:ink))
+    :idle | :viewed(_) => :ask(desk)
+    :collecting(_) | :writing_back(_) | :writing(_) => {
+      ids = @in_flight.filter_map((id, message) => {
+        if message.desk == desk and reachable.has(message.node) { id } else { none }
+      })
+
+      id = rng.choice(ids) else return :resend(desk)
+      if rng.below(10) == 0 { :duplicate(id) } else { :deliver(id) }
+    }
+  }
+}
+
+// One desk at a time runs for a while and is then frozen, which leaves updates half made for far
+// longer than the simulator's delays do.
+test "no view breaks a rule on an unkind schedule" (seed: u32) {
+  var rng = random.new(seed)
+  (nodes, assistants) = (rng.between(2, 4), rng.between(1, 3))
+  var studio = Studio(nodes, assistants, 2), views = 0
+  var audit = Audit(Chapter { pages: 1000, assistants }, studio.desks.size)
+  for _ in 0..400 {
+    desk = rng.below(studio.desks.size)
+    reachable = rng.sample(List.filled_by(nodes, node => Size(node)), rng.between(1, nodes))
+    for _ in 0..rng.below(20) {
+      event = studio.step(studio.unkind_action(edit rng, desk, reachable))
+      audit.observe(studio.now, studio.nodes, event)
+      if event is some(:returned(_)) { views += 1 }
+    }
+  }
+
+  expect views > 0
 }
