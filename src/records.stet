@@ -32,9 +32,26 @@ pub fn blank_records(assistants: Size) -> List<Record> {
 
 pub fn versions(records: [Record]) -> List<Size> { records.map(record => record.entry.version) }
 
+// Each record in `after` is at least as new as its owner's in `before` and `offered`, and is one of
+// those.
+pub spec fn is_merged(before: [Record], offered: [Record], after: [Record]) -> Bool {
+  after.size == before.size
+    and (every record in offered {
+      record.owner < after.size and after[record.owner].entry.version >= record.entry.version
+    })
+    and every owner, record in after {
+      record.entry.version >= before[owner].entry.version
+        and (record == before[owner] or (record.owner == owner and offered.has(record)))
+    }
+}
+
 // Keeps the newest record of each assistant. `held` has one for each, in order.
 pub fn keep_newest(edit held: List<Record>, offered: [Record]) {
-  for record in offered {
+  claim is_merged(old held, offered, held)
+
+  for at, record in offered {
+    invariant is_merged(old held, offered[..at], held)
+
     if record.entry.version > held[record.owner].entry.version { held[record.owner] = record }
   }
 }

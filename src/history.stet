@@ -1,0 +1,149 @@
+// What has really happened in a studio, and what it means for a view or a record to be true to it.
+// This is only for proofs, and none of it is built.
+import ./node { Node }
+import ./pages { Progress }
+import ./records { Record, View }
+
+pub spec data History {
+  node_count: Int,
+  moments: List<List<Node>>,        // The nodes after each step, from step 0.
+  published: List<List<Progress>>,  // By assistant, and then by version.
+}
+
+pub spec fn History.now(self) -> Int { @moments.size - 1 }
+pub spec fn History.assistants(self) -> Int { @published.size }
+
+// The version of an assistant's record that a node held after a step.
+pub spec fn History.held(self, step: Int, node: Int, assistant: Int) -> Int {
+  opaque
+  nodes = @moments.get(step) else return 0
+  holder = nodes.get(node) else return 0
+  record = holder.records.get(assistant) else return 0
+  record.entry.version
+}
+
+// An update is made once a majority of the nodes hold it, or a later one.
+pub spec fn History.is_made(self, step: Int, assistant: Int, version: Int) -> Bool {
+  opaque
+  2 * range_list(0, @node_count).count(node => @held(step, node, assistant) >= version)
+    > @node_count
+}
+
+// No node's record ever went back to an older version.
+pub spec fn History.only_advances(self) -> Bool {
+  opaque
+  every later in 0..@moments.size {
+    every earlier in 0..=later {
+      every node in 0..@node_count {
+        every assistant in 0..@assistants() {
+          @held(earlier, node, assistant) <= @held(later, node, assistant)
+        }
+      }
+    }
+  }
+}
+
+pub spec fn History.was_published(self, assistant: Int, version: Int, progress: Progress) -> Bool {
+  0 <= assistant < @assistants()
+    and 0 <= version < @published[assistant].size
+    and @published[assistant][version] == progress
+}
+
+// The view has each assistant's last update that was made by its instant.
+pub spec fn History.is_true_view(self, view: View) -> Bool {
+  opaque
+  view.started_at <= view.instant <= view.finished_at <= @now()
+    and view.entries.size == @assistants()
+    and every assistant, entry in view.entries {
+      @was_published(assistant, entry.version, entry.progress)
+        and @is_made(view.instant, assistant, entry.version)
+        and not @is_made(view.instant, assistant, entry.version + 1)
+    }
+}
+
+// The owner published this record, and only started on its view once the previous update was made.
+pub spec fn History.is_true_record(self, record: Record) -> Bool {
+  opaque
+  @was_published(record.owner, record.entry.version, record.entry.progress) and match record.view {
+    none => record.entry.version == 0
+    some(view) =>
+      @is_true_view(view) and @is_made(view.started_at, record.owner, record.entry.version - 1)
+  }
+}
+
+// There's one true record for each assistant, in order.
+pub spec fn History.is_full_set(self, records: [Record]) -> Bool {
+  records.size == @assistants()
+    and every owner, record in records { record.owner == owner and @is_true_record(record) }
+}
+
+pub spec fn is_majority(answered: [Bool]) -> Bool {
+  2 * answered.count(has_answered => has_answered) > answered.size
+}
+
+pub proof fn made_stays_made(
+  past: History,
+  earlier: Int,
+  later: Int,
+  assistant: Int,
+  version: Int,
+  older: Int,
+) {
+  require past.only_advances(), 0 <= earlier <= later <= past.now()
+  require 0 <= assistant < past.assistants(), older <= version
+  claim if past.is_made(earlier, assistant, version) { past.is_made(later, assistant, older) }
+
+  prove every node in 0..past.node_count {
+    past.held(earlier, node, assistant) <= past.held(later, node, assistant)
+  }
+}
+
+pub proof fn made_if_majority_holds(
+  past: History,
+  answered: [Bool],
+  step: Int,
+  assistant: Int,
+  version: Int,
+) {
+  require answered.size == past.node_count, is_majority(answered)
+  require every node in 0..answered.size {
+    if answered[node] { past.held(step, node, assistant) >= version }
+  }
+
+  claim past.is_made(step, assistant, version)
+
+  count_by_position(answered, node => past.held(step, node, assistant) >= version)
+}
+
+// This is where any two majorities have a node in common.
+pub proof fn not_made_if_majority_lacks(
+  past: History,
+  answered: [Bool],
+  step: Int,
+  assistant: Int,
+  version: Int,
+) {
+  require answered.size == past.node_count, is_majority(answered)
+  require every node in 0..answered.size {
+    if answered[node] { past.held(step, node, assistant) < version }
+  }
+
+  claim not past.is_made(step, assistant, version)
+
+  count_by_position(answered, node => past.held(step, node, assistant) < version)
+  counts_overlap(
+    range_list(0, past.node_count),
+    node => past.held(step, node, assistant) < version,
+    node => past.held(step, node, assistant) >= version,
+  )
+}
+
+proof fn count_by_position(answered: [Bool], test: fn(Int) -> Bool) {
+  require every node in 0..answered.size {
+    if answered[node] { test(node) }
+  }
+
+  claim answered.count(has_answered => has_answered) <= range_list(0, answered.size).count(test)
+
+  if answered.size > 0 { count_by_position(answered[..answered.size - 1], test) }
+}
