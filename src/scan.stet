@@ -1,5 +1,8 @@
 // How collects become a view. A scan collects every record again and again, until two collects in a
 // row match, or some assistant has made two updates since the first, and so has a view to lend.
+part proofs/scan
+
+import ./history { History, made_stays_made }
 import ./records { Record, Step, View, blank_records, keep_newest, versions }
 
 // A view, and the reason why it answers a request.
@@ -37,6 +40,20 @@ pub fn Scan.add_reply(edit self, records: [Record]) { keep_newest(edit @newest, 
 // Call this once a majority of the nodes have replied. If it returns none, a majority has to store
 // `newest` before the next collect starts. Otherwise a later reader could miss what this one saw.
 pub fn Scan.finish_collect(edit self, now: Step) -> Glance? {
+  claim @requested_at == old @requested_at
+  claim if result is some(glance) {
+    glance.requested_at == @requested_at and glance.returned_at == now
+  }
+
+  claim every past: History {
+    if (old self).can_finish(past, now) {
+      match result {
+        some(glance) => glance.is_justified(past)
+        none => @is_writing_back(past)
+      }
+    }
+  }
+
   found = versions(@newest)
   is_repeat = @collects.last() is some(previous) and previous == found
   @collects.push(found)
@@ -47,6 +64,14 @@ pub fn Scan.finish_collect(edit self, now: Step) -> Glance? {
 
   lender = try @lender()
   view = @newest[lender].view else panic("every update carries a view")
+  prove every past: History {
+    if (old self).can_finish(past, now) {
+      past.is_true_view(view) and @requested_at < view.started_at
+    }
+  } by {
+    lent_view_is_recent(past, @requested_at, @collects[0][lender], @newest[lender])
+  }
+
   @glance(view, :borrowed_from(lender), now)
 }
 

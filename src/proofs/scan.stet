@@ -1,0 +1,67 @@
+// What a scan knows about the history, and why that makes its view a true one.
+part of scan
+
+// The view is a true one, and was taken entirely during the request.
+pub spec fn Glance.is_justified(self, past: History) -> Bool {
+  past.is_true_view(@view)
+    and @requested_at <= @view.started_at
+    and @view.finished_at <= @returned_at <= past.now()
+}
+
+// The first collect missed no update that was made by the time of the request.
+spec fn Scan.is_sound(self, past: History) -> Bool {
+  past.is_full_set(@newest)
+    and @requested_at <= @collect_started_at <= past.now()
+    and (every found in @collects { found.size == past.assistants() })
+    and if @collects.size == 0 {
+      @collect_started_at == @requested_at
+    } else {
+      every assistant, version in @collects[0] {
+        not past.is_made(@requested_at, assistant, version + 1)
+      }
+    }
+}
+
+// All that the previous collect found was made before this one started.
+pub spec fn Scan.is_collecting(self, past: History) -> Bool {
+  @is_sound(past)
+    and (@collects.size == 0 or every assistant, version in @collects[@collects.size - 1] {
+      past.is_made(@collect_started_at, assistant, version)
+    })
+}
+
+// The collect has found every update that was made when it started.
+pub spec fn Scan.misses_nothing(self, past: History) -> Bool {
+  every assistant, record in @newest {
+    not past.is_made(@collect_started_at, assistant, record.entry.version + 1)
+  }
+}
+
+pub spec fn Scan.is_writing_back(self, past: History) -> Bool {
+  @is_sound(past) and @collects.size > 0 and every assistant, record in @newest {
+    @collects[@collects.size - 1][assistant] == record.entry.version
+  }
+}
+
+spec fn Scan.can_finish(self, past: History, now: Step) -> Bool {
+  past.only_advances() and past.now() == now and @is_collecting(past) and @misses_nothing(past)
+}
+
+// The update before the lender's wasn't made at the request, but was when the lent view started.
+proof fn lent_view_is_recent(past: History, requested_at: Int, first: Int, record: Record) {
+  require past.only_advances(), past.is_true_record(record), 0 <= requested_at <= past.now()
+  require not past.is_made(requested_at, record.owner, first + 1)
+  require 0 <= first <= record.entry.version - 2
+  claim record.view is some(view) and past.is_true_view(view) and requested_at < view.started_at
+
+  if record.view is some(view) and view.started_at <= requested_at {
+    made_stays_made(
+      past,
+      view.started_at,
+      requested_at,
+      record.owner,
+      record.entry.version - 1,
+      first + 1,
+    )
+  }
+}
