@@ -1,5 +1,8 @@
 // The rules that a desk follows. Any desk can ask for a view, and an assistant's can then publish
 // an update. A desk works in rounds: it sends one request to every node, and waits for a majority.
+part proofs/desk
+
+import ./history { History, is_majority }
 import ./node { Reply, Request }
 import ./pages { Progress }
 import ./records { Entry, Record, Step, View }
@@ -41,6 +44,11 @@ pub fn Desk.request(self) -> Request? {
 
 // Returns false if the desk is busy or down.
 pub fn Desk.ask_for_view(edit self, now: Step) -> Bool {
+  claim @follows(old self)
+  claim every past: History {
+    if (old self).is_ready(past, now) { @is_sound(past) }
+  }
+
   if @task is not :idle | :viewed(_) { return false }
   @start_round(:collecting(Scan(@id, @assistants, now)))
   true
@@ -49,18 +57,47 @@ pub fn Desk.ask_for_view(edit self, now: Step) -> Bool {
 // Starts an update. Returns none unless this is an assistant who has just got a view. That view
 // includes the assistant's own last update, so it also gives the next version.
 pub fn Desk.publish(edit self, progress: Progress) -> Record? {
+  claim @follows(old self)
+  claim if result is some(record) { record.owner == @id } else { self == old self }
+  claim every past: History {
+    if past.only_advances() and (old self).is_sound(past) and result is some(record) {
+      @is_sound(past.with_update(record))
+    }
+  }
+
   :viewed(view) = @task else return none
   if @id >= @assistants { return none }
 
   version = view.entries[@id].version + 1
   record = Record { owner: @id, entry: Entry { version, progress }, view }
+  prove every past: History {
+    if past.only_advances() and @is_sound(past) {
+      @is_last_update(past.with_update(record), record)
+    }
+  } by {
+    update_is_true(past, self, view, record)
+  }
+
   @start_round(:writing(record))
   record
 }
 
 pub fn Desk.receive(edit self, node: Size, round: Size, reply: Reply, now: Step) -> Outcome? {
+  claim @follows(old self)
+  claim every past: History {
+    if (old self).is_ready(past, now) and (old self).may_receive(past, node, round, reply) {
+      @is_sound(past) and is_true_outcome(past, result)
+    }
+  }
+
   if round != @round or not @accept(reply) { return none }
   @answered[node] = true
+  prove every past: History {
+    if (old self).is_ready(past, now) and (old self).may_receive(past, node, round, reply) {
+      @is_sound(past)
+    }
+  }
+
   if 2 * @answered.count(has_answered => has_answered) <= @answered.size { return none }
   @finish_round(now)
 }
@@ -81,10 +118,28 @@ fn Desk.accept(edit self, reply: Reply) -> Bool {
 }
 
 fn Desk.finish_round(edit self, now: Step) -> Outcome? {
+  proved require is_majority(@answered)
+  claim @follows(old self)
+  claim every past: History {
+    if (old self).is_ready(past, now) { @is_sound(past) and is_true_outcome(past, result) }
+  }
+
+  prove every past: History {
+    if @is_ready(past, now) { @has_done_round(past) }
+  } by {
+    majority_does_the_round(past, self)
+  }
+
   match @task {
     :collecting(so_far) => {
       var scan = so_far
       if scan.finish_collect(now) is some(glance) {
+        prove every past: History {
+          if @is_ready(past, now) { @is_settled(past, glance.view.started_at) }
+        } by {
+          stays_settled(past, self, glance.requested_at, glance.view.started_at)
+        }
+
         @start_round(:viewed(glance.view))
         return :returned(glance)
       }
@@ -109,6 +164,11 @@ fn Desk.finish_round(edit self, now: Step) -> Outcome? {
 
 // Forgets all that isn't on disk. Returns false if the desk is down already.
 pub fn Desk.crash(edit self) -> Bool {
+  claim @follows(old self)
+  claim every past: History {
+    if past.only_advances() and (old self).is_sound(past) { @is_sound(past) }
+  }
+
   match @task {
     :down(_) => return false
     :writing(record) => @start_round(:down(record))
@@ -122,6 +182,11 @@ pub fn Desk.crash(edit self) -> Bool {
 // version, or lend a view that's older than the borrower's request. Returns false if the desk is
 // up.
 pub fn Desk.restart(edit self) -> Bool {
+  claim @follows(old self)
+  claim every past: History {
+    if (old self).is_sound(past) { @is_sound(past) }
+  }
+
   :down(unfinished) = @task else return false
   @start_round(if unfinished is some(record) { :writing(record) } else { :idle })
   true

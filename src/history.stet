@@ -2,7 +2,7 @@
 // This is only for proofs, and none of it is built.
 import ./node { Node }
 import ./pages { Progress }
-import ./records { Record, View }
+import ./records { Record, View, is_merged }
 
 pub spec data History {
   node_count: Int,
@@ -49,6 +49,10 @@ pub spec fn History.was_published(self, assistant: Int, version: Int, progress: 
     and @published[assistant][version] == progress
 }
 
+pub spec fn History.starts_blank(self) -> Bool {
+  every assistant in 0..@assistants() { @was_published(assistant, 0, Progress {}) }
+}
+
 // The view has each assistant's last update that was made by its instant.
 pub spec fn History.is_true_view(self, view: View) -> Bool {
   opaque
@@ -75,6 +79,32 @@ pub spec fn History.is_true_record(self, record: Record) -> Bool {
 pub spec fn History.is_full_set(self, records: [Record]) -> Bool {
   records.size == @assistants()
     and every owner, record in records { record.owner == owner and @is_true_record(record) }
+}
+
+// The node held these records, or newer ones, after that step.
+pub spec fn History.holds(self, step: Int, node: Int, records: [Record]) -> Bool {
+  every record in records { @held(step, node, record.owner) >= record.entry.version }
+}
+
+// These records are at least as new as the node's were after that step.
+pub spec fn History.is_covered(self, step: Int, node: Int, records: [Record]) -> Bool {
+  every assistant, record in records { @held(step, node, assistant) <= record.entry.version }
+}
+
+// More may have happened, but nothing that had happened has changed.
+pub spec fn History.extends(self, past: History) -> Bool {
+  @node_count == past.node_count
+    and past.moments.is_prefix_of(@moments)
+    and @assistants() == past.assistants()
+    and every assistant, updates in past.published { updates.is_prefix_of(@published[assistant]) }
+}
+
+pub spec fn History.with_update(self, record: Record) -> History {
+  earlier = @published.get(record.owner) else return self
+  History {
+    ..self,
+    published: @published.with_item_at(record.owner, earlier + [record.entry.progress]),
+  }
 }
 
 pub spec fn is_majority(answered: [Bool]) -> Bool {
@@ -146,4 +176,47 @@ proof fn count_by_position(answered: [Bool], test: fn(Int) -> Bool) {
   claim answered.count(has_answered => has_answered) <= range_list(0, answered.size).count(test)
 
   if answered.size > 0 { count_by_position(answered[..answered.size - 1], test) }
+}
+
+pub proof fn held_is_kept(past: History, later: History, step: Int, node: Int, assistant: Int) {
+  about later.extends(past), later.held(step, node, assistant)
+  claim if later.extends(past) and step <= past.now() {
+    later.held(step, node, assistant) == past.held(step, node, assistant)
+  }
+}
+
+pub proof fn made_is_kept(past: History, later: History, step: Int, assistant: Int, version: Int) {
+  about later.extends(past), later.is_made(step, assistant, version)
+  claim if later.extends(past) and step <= past.now() {
+    later.is_made(step, assistant, version) == past.is_made(step, assistant, version)
+  }
+
+  if later.extends(past) and step <= past.now() {
+    count_same(
+      range_list(0, past.node_count),
+      node => later.held(step, node, assistant) >= version,
+      node => past.held(step, node, assistant) >= version,
+    )
+  }
+}
+
+pub proof fn view_stays_true(past: History, later: History, view: View) {
+  about later.extends(past), later.is_true_view(view)
+  claim if later.extends(past) and past.is_true_view(view) { later.is_true_view(view) }
+}
+
+pub proof fn record_stays_true(past: History, later: History, record: Record) {
+  about later.extends(past), later.is_true_record(record)
+  claim if later.extends(past) and past.is_true_record(record) { later.is_true_record(record) }
+}
+
+pub proof fn merge_keeps_a_full_set(
+  past: History,
+  before: [Record],
+  offered: [Record],
+  after: [Record],
+) {
+  require past.is_full_set(before), is_merged(before, offered, after)
+  require every record in offered { past.is_true_record(record) }
+  claim past.is_full_set(after)
 }
