@@ -99,6 +99,18 @@ pub spec fn History.extends(self, past: History) -> Bool {
     and every assistant, updates in past.published { updates.is_prefix_of(@published[assistant]) }
 }
 
+pub spec fn first(nodes: [Node], assistants: Int) -> History {
+  History {
+    node_count: nodes.size,
+    moments: [nodes],
+    published: range_list(0, assistants).map(_ => [Progress {}]),
+  }
+}
+
+pub spec fn History.with_moment(self, nodes: [Node]) -> History {
+  History { ..self, moments: @moments + [nodes] }
+}
+
 pub spec fn History.with_update(self, record: Record) -> History {
   earlier = @published.get(record.owner) else return self
   History {
@@ -219,4 +231,15 @@ pub proof fn merge_keeps_a_full_set(
   require past.is_full_set(before), is_merged(before, offered, after)
   require every record in offered { past.is_true_record(record) }
   claim past.is_full_set(after)
+}
+
+pub proof fn holds_for_good(past: History, later: History, node: Int, records: [Record]) {
+  require later.extends(past), later.only_advances(), past.now() >= 0, 0 <= node < past.node_count
+  require past.holds(past.now(), node, records),
+    every record in records { record.owner < past.assistants() }
+  claim later.holds(later.now(), node, records)
+
+  prove every record in records {
+    later.held(past.now(), node, record.owner) <= later.held(later.now(), node, record.owner)
+  }
 }

@@ -1,6 +1,9 @@
 // The nodes, the desks and the network between them. The caller chooses what happens at each step,
 // so messages may be delayed, reordered, repeated or lost, and any machine may crash at any time.
-import ./desk { Desk }
+part proofs/studio
+
+import ./desk { Desk, desk_stays_sound }
+import ./history { History }
 import ./node { Node, Reply, Request }
 import ./pages { Progress }
 import ./records { Record, Step }
@@ -37,14 +40,21 @@ pub type Studio {
   pub readonly desks: List<Desk>,
   pub readonly in_flight: Map<MessageId, Message>,
   pub readonly sent: Size,  // How many messages have been sent, which is also the next one's id.
+  pub readonly past: ProofOnly<History>,
 }
+  claim @past.now() == @now and nodes_are_sound(@past, @nodes)
+  claim desks_are_sound(@past, @desks)
+  claim all_are_sound(@past, @desks, @in_flight)
 
 pub fn Studio.new(nodes: Size, assistants: Size, readers: Size) -> Studio {
   require nodes >= 1
 
+  blank_nodes = List.filled(nodes, Node(assistants))
+  proof first_history_is_sound(history.first(blank_nodes, assistants), blank_nodes, assistants)
   Studio {
     now: 0,
-    nodes: List.filled(nodes, Node(assistants)),
+    past: proof_only(history.first(blank_nodes, assistants)),
+    nodes: blank_nodes,
     desks: List.filled_by(assistants + readers, id => Desk(id, assistants, nodes)),
     in_flight: Map(),
     sent: 0,
@@ -53,7 +63,8 @@ pub fn Studio.new(nodes: Size, assistants: Size, readers: Size) -> Studio {
 
 // An action that isn't possible now, such as restarting a machine that's up, only passes the time.
 pub fn Studio.step(edit self, action: Action) -> Event? {
-  @now += 1
+  if action is :deliver(id) and @serve(id) { return none }
+  @pass_time()
   match action {
     :ask(desk) => @ask(desk)
     :publish(desk, progress) => @publish(desk, progress)
@@ -75,14 +86,48 @@ pub fn Studio.step(edit self, action: Action) -> Event? {
   }
 }
 
+// Takes a whole step, if the message is a request and its node is up. No other step changes what a
+// node holds.
+fn Studio.serve(edit self, id: MessageId) -> Bool {
+  message = @in_flight.get(id) else return false
+  :request(request) = message.body else return false
+  if not @nodes[message.node].is_up { return false }
+
+  reply = Message { ..message, body: :reply(@nodes[message.node].answer(request)) }
+  proof time_passes(@past, old @nodes, @nodes, @desks, @in_flight)
+  @now += 1
+  @past = proof_only(@past.with_moment(@nodes))
+  prove reply.is_sound(@past, @desks)
+  _ = @in_flight.swap_remove(id)
+  @send(reply)
+  true
+}
+
+fn Studio.pass_time(edit self) {
+  proof time_passes(@past, @nodes, @nodes, @desks, @in_flight)
+  @now += 1
+  @past = proof_only(@past.with_moment(@nodes))
+}
+
 fn Studio.ask(edit self, desk: Size) -> Event? {
-  if not @desks[desk].ask_for_view(@now) { return none }
+  is_accepted = @desks[desk].ask_for_view(@now)
+  proof messages_stay_sound(@past, @past, old @desks, @desks, @in_flight)
+  if not is_accepted { return none }
   @send_requests(desk)
   :asked(desk)
 }
 
 fn Studio.publish(edit self, desk: Size, progress: Progress) -> Event? {
   record = try @desks[desk].publish(progress)
+  @past = proof_only(@past.with_update(record))
+  proof update_is_sound(old @past, @nodes, record)
+  proof messages_stay_sound(old @past, @past, old @desks, @desks, @in_flight)
+  prove every id, other in @desks {
+    if id != desk { other.is_sound(@past) }
+  } by {
+    desk_stays_sound(old @past, @past, other)
+  }
+
   @send_requests(desk)
   :published(record)
 }
@@ -93,6 +138,7 @@ fn Studio.crash(edit self, machine: Machine) -> Event? {
     :desk(desk) => @desks[desk].crash()
   }
 
+  proof messages_stay_sound(@past, @past, old @desks, @desks, @in_flight)
   if was_up { :crashed(machine) } else { none }
 }
 
@@ -100,7 +146,9 @@ fn Studio.restart(edit self, machine: Machine) -> Event? {
   match machine {
     :node(node) => if replace(edit @nodes[node].is_up, true) { return none }
     :desk(desk) => {
-      if not @desks[desk].restart() { return none }
+      was_down = @desks[desk].restart()
+      proof messages_stay_sound(@past, @past, old @desks, @desks, @in_flight)
+      if not was_down { return none }
       @send_requests(desk)
     }
   }
@@ -109,22 +157,16 @@ fn Studio.restart(edit self, machine: Machine) -> Event? {
 }
 
 fn Studio.deliver(edit self, message: Message) -> Event? {
-  match message.body {
-    :request(request) => {
-      if not @nodes[message.node].is_up { return none }
-      reply = @nodes[message.node].answer(request)
-      @send(Message { ..message, body: :reply(reply) })
-      none
-    }
-    :reply(reply) => {
-      round = @desks[message.desk].round
-      outcome = @desks[message.desk].receive(message.node, message.round, reply, @now)
-      if @desks[message.desk].round != round { @send_requests(message.desk) }
-      match try outcome {
-        :returned(glance) => :returned(glance)
-        :finished(record) => :finished(record)
-      }
-    }
+  proved require message.is_sound(@past, @desks)
+
+  :reply(reply) = message.body else return none  // The request's node is down.
+  round = @desks[message.desk].round
+  outcome = @desks[message.desk].receive(message.node, message.round, reply, @now)
+  proof messages_stay_sound(@past, @past, old @desks, @desks, @in_flight)
+  if @desks[message.desk].round != round { @send_requests(message.desk) }
+  match try outcome {
+    :returned(glance) => :returned(glance)
+    :finished(record) => :finished(record)
   }
 }
 
@@ -139,6 +181,8 @@ fn Studio.send_requests(edit self, desk: Size) {
 }
 
 fn Studio.send(edit self, take message: Message) {
+  proved require message.is_sound(@past, @desks)
+
   @in_flight[@sent] = message
   @sent += 1
 }

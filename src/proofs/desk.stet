@@ -158,3 +158,18 @@ proof fn stays_settled(past: History, desk: Desk, earlier: Int, later: Int) {
     history.made_stays_made(past, earlier, later, desk.id, last, last)
   }
 }
+
+// What a desk knows stays true while time passes and other desks publish.
+pub proof fn desk_stays_sound(past: History, later: History, desk: Desk) {
+  require later.extends(past), later.only_advances(), past.now() >= 0, desk.is_sound(past)
+  require desk.id >= past.assistants() or later.published[desk.id] == past.published[desk.id]
+  claim desk.is_sound(later)
+
+  if desk.is_settled(past, past.now()) { stays_settled(later, desk, past.now(), later.now()) }
+  prove every record in desk.storing() { record.owner < past.assistants() }
+  prove every node, has_answered in desk.answered {
+    if has_answered { later.holds(later.now(), node, desk.storing()) }
+  } by {
+    history.holds_for_good(past, later, node, desk.storing())
+  }
+}

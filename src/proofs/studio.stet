@@ -1,0 +1,148 @@
+// Why every step keeps all that the nodes, the desks and the messages say true to the history.
+part of studio
+
+spec fn nodes_are_sound(past: History, nodes: [Node]) -> Bool {
+  past.starts_blank()
+    and past.only_advances()
+    and past.node_count == nodes.size
+    and past.now() >= 0
+    and every at, node in nodes {
+      past.is_full_set(node.records) and every assistant, record in node.records {
+        past.held(past.now(), at, assistant) == record.entry.version
+      }
+    }
+}
+
+spec fn desks_are_sound(past: History, desks: [Desk]) -> Bool {
+  every id, desk in desks { desk.id == id and desk.is_sound(past) }
+}
+
+spec fn Message.is_sound(self, past: History, desks: [Desk]) -> Bool {
+  opaque
+  @desk < desks.size and @node < past.node_count and match @body {
+    :request(request) => desks[@desk].may_have_sent(past, @round, request)
+    :reply(reply) => desks[@desk].may_receive(past, @node, @round, reply)
+  }
+}
+
+spec fn all_are_sound(past: History, desks: [Desk], in_flight: Map<MessageId, Message>) -> Bool {
+  every _, message in in_flight { message.is_sound(past, desks) }
+}
+
+proof fn first_history_is_sound(past: History, nodes: [Node], assistants: Size) {
+  require nodes.size >= 1, past == history.first(nodes, assistants)
+  require every node in nodes {
+    node.records.size == assistants and every owner, record in node.records {
+      record.owner == owner
+        and record.entry.version == 0
+        and record.entry.progress == Progress {}
+        and record.view is none
+    }
+  }
+
+  claim nodes_are_sound(past, nodes), past.assistants() == assistants, past.now() == 0
+  claim every assistant in 0..assistants {
+    past.published[assistant].size == 1 and past.is_made(0, assistant, 0)
+  }
+}
+
+// A step passes, and no node's record goes back.
+proof fn moment_is_sound(past: History, before: [Node], after: [Node]) {
+  require nodes_are_sound(past, before), after.size == before.size
+  require every at, node in after {
+    past.is_full_set(node.records) and every assistant, record in node.records {
+      record.entry.version >= before[at].records[assistant].entry.version
+    }
+  }
+
+  claim past.with_moment(after).extends(past), nodes_are_sound(past.with_moment(after), after)
+
+  later = past.with_moment(after)
+  prove later.extends(past)
+  prove every at, node in after {
+    every assistant, record in node.records {
+      later.held(later.now(), at, assistant) == record.entry.version
+    }
+  }
+
+  prove every node in 0..past.node_count {
+    every assistant in 0..past.assistants() {
+      past.held(past.now(), node, assistant) <= later.held(later.now(), node, assistant)
+    }
+  }
+
+  prove later.only_advances()
+}
+
+proof fn update_is_sound(past: History, nodes: [Node], record: Record) {
+  require nodes_are_sound(past, nodes)
+  claim past.with_update(record).extends(past), nodes_are_sound(past.with_update(record), nodes)
+
+  prove past.with_update(record).extends(past)
+  prove past.with_update(record).only_advances()
+}
+
+proof fn messages_stay_sound(
+  past: History,
+  later: History,
+  before: [Desk],
+  after: [Desk],
+  in_flight: Map<MessageId, Message>,
+) {
+  require later.extends(past), later.only_advances(), past.now() >= 0, desks_are_sound(past, before)
+  require after.size == before.size, every id, desk in after { desk.follows(before[id]) }
+  require all_are_sound(past, before, in_flight)
+  claim all_are_sound(later, after, in_flight)
+
+  prove every _, message in in_flight { message.is_sound(later, after) } by {
+    message_stays_sound(past, later, before, after, message)
+  }
+}
+
+proof fn message_stays_sound(
+  past: History,
+  later: History,
+  before: [Desk],
+  after: [Desk],
+  message: Message,
+) {
+  require later.extends(past), later.only_advances(), past.now() >= 0, desks_are_sound(past, before)
+  require after.size == before.size, every id, desk in after { desk.follows(before[id]) }
+  require message.is_sound(past, before)
+  claim message.is_sound(later, after)
+
+  prove message.desk < before.size and message.node < past.node_count
+
+  sender = before[message.desk]
+  prove sender.is_sound(past) and after[message.desk].follows(sender)
+  prove sender.collecting_since() <= past.now()
+  prove every record in sender.storing() { record.owner < past.assistants() }
+  if past.holds(past.now(), message.node, sender.storing()) {
+    history.holds_for_good(past, later, message.node, sender.storing())
+  }
+}
+
+proof fn time_passes(
+  past: History,
+  before: [Node],
+  after: [Node],
+  desks: [Desk],
+  in_flight: Map<MessageId, Message>,
+) {
+  require nodes_are_sound(past, before), after.size == before.size
+  require every at, node in after {
+    past.is_full_set(node.records) and every assistant, record in node.records {
+      record.entry.version >= before[at].records[assistant].entry.version
+    }
+  }
+
+  require desks_are_sound(past, desks), all_are_sound(past, desks, in_flight)
+  claim past.with_moment(after).extends(past), nodes_are_sound(past.with_moment(after), after)
+  claim desks_are_sound(past.with_moment(after), desks),
+    all_are_sound(past.with_moment(after), desks, in_flight)
+
+  later = past.with_moment(after)
+  moment_is_sound(past, before, after)
+  prove every each in desks { each.is_sound(later) } by { desk_stays_sound(past, later, each) }
+  messages_stay_sound(past, later, desks, desks, in_flight)
+}
