@@ -44,6 +44,8 @@ pub fn Desk.request(self) -> Request? {
 
 // Returns false if the desk is busy or down.
 pub fn Desk.ask_for_view(edit self, now: Step) -> Bool {
+  claim result == (old @task is :idle | :viewed(_))
+  claim if result { @requested_at() == now } else { self == old self }
   claim @follows(old self)
   claim every past: History {
     if (old self).is_ready(past, now) { @is_sound(past) }
@@ -58,7 +60,15 @@ pub fn Desk.ask_for_view(edit self, now: Step) -> Bool {
 // includes the assistant's own last update, so it also gives the next version.
 pub fn Desk.publish(edit self, progress: Progress) -> Record? {
   claim @follows(old self)
-  claim if result is some(record) { record.owner == @id } else { self == old self }
+  claim if result is some(record) {
+    record.owner == @id
+      and record.entry.progress == progress
+      and old @task is :viewed(view)
+      and record.view == view
+  } else {
+    self == old self
+  }
+
   claim every past: History {
     if past.only_advances() and (old self).is_sound(past) and result is some(record) {
       @is_sound(past.with_update(record))
@@ -83,6 +93,7 @@ pub fn Desk.publish(edit self, progress: Progress) -> Record? {
 }
 
 pub fn Desk.receive(edit self, node: Size, round: Size, reply: Reply, now: Step) -> Outcome? {
+  claim @keeps_the_request(old self, result)
   claim @follows(old self)
   claim every past: History {
     if (old self).is_ready(past, now) and (old self).may_receive(past, node, round, reply) {
@@ -119,6 +130,7 @@ fn Desk.accept(edit self, reply: Reply) -> Bool {
 
 fn Desk.finish_round(edit self, now: Step) -> Outcome? {
   proved require is_majority(@answered)
+  claim @keeps_the_request(old self, result)
   claim @follows(old self)
   claim every past: History {
     if (old self).is_ready(past, now) { @is_sound(past) and is_true_outcome(past, result) }

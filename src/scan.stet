@@ -42,7 +42,11 @@ pub fn Scan.add_reply(edit self, records: [Record]) { keep_newest(edit @newest, 
 pub fn Scan.finish_collect(edit self, now: Step) -> Glance? {
   claim @requested_at == old @requested_at
   claim if result is some(glance) {
-    glance.requested_at == @requested_at and glance.returned_at == now
+    glance.requested_at == @requested_at and glance.returned_at == now and match glance.source {
+      :matching_collects =>
+        glance.view.started_at == @requested_at and glance.view.finished_at == now
+      :borrowed_from(lender) => @newest[lender].view == glance.view
+    }
   }
 
   claim every past: History {

@@ -34,17 +34,24 @@ pub type Event =
   | crashed(Machine)
   | restarted(Machine)
 
+pub data Finish { step: Step, record: Record }
+
 pub type Studio {
   pub readonly now: Step,
   pub readonly nodes: List<Node>,
   pub readonly desks: List<Desk>,
   pub readonly in_flight: Map<MessageId, Message>,
   pub readonly sent: Size,  // How many messages have been sent, which is also the next one's id.
+  // These hold all that has happened, for the proofs in guarantees.stet.
   pub readonly past: ProofOnly<History>,
+  pub readonly glances: ProofOnly<List<Glance>> = proof_only([]),
+  pub readonly finishes: ProofOnly<List<Finish>> = proof_only([]),
 }
   claim @past.now() == @now and nodes_are_sound(@past, @nodes)
   claim desks_are_sound(@past, @desks)
   claim all_are_sound(@past, @desks, @in_flight)
+  claim every glance in @glances { glance.is_justified(@past) }
+  claim every finish in @finishes { finish.is_sound(@past) }
 
 pub fn Studio.new(nodes: Size, assistants: Size, readers: Size) -> Studio {
   require nodes >= 1
@@ -63,6 +70,21 @@ pub fn Studio.new(nodes: Size, assistants: Size, readers: Size) -> Studio {
 
 // An action that isn't possible now, such as restarting a machine that's up, only passes the time.
 pub fn Studio.step(edit self, action: Action) -> Event? {
+  claim @now == old @now + 1 and @past.extends(old @past)
+  claim @glances == old @glances + if result is some(:returned(glance)) { [glance] } else { [] }
+  claim @finishes
+    == old @finishes
+      + if result is some(:finished(record)) { [Finish { step: @now, record }] } else { [] }
+  claim @past.published
+    == if result is some(:published(record)) {
+      (old @past).with_update(record).published
+    } else {
+      (old @past).published
+    }
+
+  claim if result is some(:asked(desk)) { @desks[desk].requested_at() == @now }
+  claim if result is some(:returned(glance)) { glance.returned_at == @now }
+
   if action is :deliver(id) and @serve(id) { return none }
   @pass_time()
   match action {
@@ -165,8 +187,14 @@ fn Studio.deliver(edit self, message: Message) -> Event? {
   proof messages_stay_sound(@past, @past, old @desks, @desks, @in_flight)
   if @desks[message.desk].round != round { @send_requests(message.desk) }
   match try outcome {
-    :returned(glance) => :returned(glance)
-    :finished(record) => :finished(record)
+    :returned(glance) => {
+      @glances = proof_only(@glances + [glance])
+      :returned(glance)
+    }
+    :finished(record) => {
+      @finishes = proof_only(@finishes + [Finish { step: @now, record }])
+      :finished(record)
+    }
   }
 }
 

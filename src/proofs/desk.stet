@@ -58,6 +58,20 @@ pub spec fn Desk.collecting_since(self) -> Int {
   if @task is :collecting(scan) { scan.collect_started_at } else { 0 }
 }
 
+// When the view that the desk is working on was asked for.
+pub spec fn Desk.requested_at(self) -> Step? {
+  if @task is :collecting(scan) | :writing_back(scan) { scan.requested_at } else { none }
+}
+
+// A request stays open until it's answered, and then the desk has that view.
+pub spec fn Desk.keeps_the_request(self, before: Desk, outcome: Outcome?) -> Bool {
+  if outcome is some(:returned(glance)) {
+    before.requested_at() == glance.requested_at and @task is :viewed(view) and view == glance.view
+  } else {
+    @requested_at() == before.requested_at()
+  }
+}
+
 // No round's number is used again, and a round asks for the same thing all through.
 pub spec fn Desk.follows(self, before: Desk) -> Bool {
   @id == before.id

@@ -29,6 +29,12 @@ spec fn all_are_sound(past: History, desks: [Desk], in_flight: Map<MessageId, Me
   every _, message in in_flight { message.is_sound(past, desks) }
 }
 
+spec fn Finish.is_sound(self, past: History) -> Bool {
+  @step <= past.now()
+    and @record.owner < past.assistants()
+    and past.is_made(@step, @record.owner, @record.entry.version)
+}
+
 proof fn first_history_is_sound(past: History, nodes: [Node], assistants: Size) {
   require nodes.size >= 1, past == history.first(nodes, assistants)
   require every node in nodes {

@@ -1,0 +1,85 @@
+// The rules that users rely on, for any number of nodes and desks, and any schedule. Each is about
+// all that a studio has ever returned.
+import ./history { made_stays_made }
+import ./records { View }
+import ./scan { Glance }
+import ./studio { Finish, Studio }
+
+spec fn is_at_least_as_new(newer: View, older: View) -> Bool {
+  newer.entries.size == older.entries.size and every assistant, entry in older.entries {
+    newer.entries[assistant].version >= entry.version
+  }
+}
+
+// At one instant during the request, each entry was its assistant's last update to have been made.
+pub proof fn a_view_is_instantaneous(studio: Studio, glance: Glance) {
+  require studio.glances.has(glance)
+  claim glance.requested_at <= glance.view.instant <= glance.returned_at
+  claim glance.view.entries.size == studio.past.assistants()
+  claim every assistant, entry in glance.view.entries {
+    studio.past.published[assistant].get(entry.version) == entry.progress
+      and studio.past.is_made(glance.view.instant, assistant, entry.version)
+      and not studio.past.is_made(glance.view.instant, assistant, entry.version + 1)
+  }
+}
+
+pub proof fn any_two_views_are_ordered(studio: Studio, a: Glance, b: Glance) {
+  require studio.glances.has(a), studio.glances.has(b)
+  claim is_at_least_as_new(a.view, b.view) or is_at_least_as_new(b.view, a.view)
+
+  if a.view.instant >= b.view.instant {
+    later_is_newer(studio, a, b)
+  } else {
+    later_is_newer(studio, b, a)
+  }
+}
+
+pub proof fn a_view_includes_finished_updates(studio: Studio, finish: Finish, glance: Glance) {
+  require studio.finishes.has(finish),
+    studio.glances.has(glance),
+    finish.step <= glance.requested_at
+  claim glance.view.entries[finish.record.owner].version >= finish.record.entry.version
+
+  has_what_was_made(studio, glance, finish.step, finish.record.owner, finish.record.entry.version)
+}
+
+// This holds of a desk's own views as well as of borrowed ones.
+pub proof fn a_view_is_taken_during_its_request(studio: Studio, glance: Glance) {
+  require studio.glances.has(glance)
+  claim glance.requested_at
+    <= glance.view.started_at
+    <= glance.view.finished_at
+    <= glance.returned_at
+}
+
+proof fn later_is_newer(studio: Studio, later: Glance, earlier: Glance) {
+  require studio.glances.has(later), studio.glances.has(earlier)
+  require earlier.view.instant <= later.view.instant
+  claim is_at_least_as_new(later.view, earlier.view)
+
+  a_view_is_instantaneous(studio, later)
+  a_view_is_instantaneous(studio, earlier)
+  prove every assistant, entry in earlier.view.entries {
+    later.view.entries[assistant].version >= entry.version
+  } by {
+    has_what_was_made(studio, later, earlier.view.instant, assistant, entry.version)
+  }
+}
+
+proof fn has_what_was_made(
+  studio: Studio,
+  glance: Glance,
+  step: Int,
+  assistant: Int,
+  version: Int,
+) {
+  require studio.glances.has(glance), 0 <= step <= glance.view.instant
+  require 0 <= assistant < studio.past.assistants(), studio.past.is_made(step, assistant, version)
+  claim glance.view.entries[assistant].version >= version
+
+  a_view_is_instantaneous(studio, glance)
+  next = glance.view.entries[assistant].version + 1
+  if next <= version {
+    made_stays_made(studio.past, step, glance.view.instant, assistant, version, next)
+  }
+}
