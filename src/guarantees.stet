@@ -52,6 +52,12 @@ pub proof fn a_view_is_taken_during_its_request(studio: Studio, glance: Glance) 
     <= glance.returned_at
 }
 
+// Busy assistants can only make a reader collect again so many times.
+pub proof fn a_view_takes_few_collects(studio: Studio, glance: Glance) {
+  require studio.glances.has(glance)
+  claim glance.collects.size <= glance.view.entries.size + 2
+}
+
 proof fn later_is_newer(studio: Studio, later: Glance, earlier: Glance) {
   require studio.glances.has(later), studio.glances.has(earlier)
   require earlier.view.instant <= later.view.instant

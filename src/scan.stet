@@ -40,13 +40,16 @@ pub fn Scan.add_reply(edit self, records: [Record]) { keep_newest(edit @newest, 
 // Call this once a majority of the nodes have replied. If it returns none, a majority has to store
 // `newest` before the next collect starts. Otherwise a later reader could miss what this one saw.
 pub fn Scan.finish_collect(edit self, now: Step) -> Glance? {
-  claim @requested_at == old @requested_at
+  claim @requested_at == old @requested_at and @collects == old @collects + [versions(@newest)]
   claim if result is some(glance) {
-    glance.requested_at == @requested_at and glance.returned_at == now and match glance.source {
-      :matching_collects =>
-        glance.view.started_at == @requested_at and glance.view.finished_at == now
-      :borrowed_from(lender) => @newest[lender].view == glance.view
-    }
+    glance.requested_at == @requested_at
+      and glance.collects == @collects
+      and glance.returned_at == now
+      and match glance.source {
+        :matching_collects =>
+          glance.view.started_at == @requested_at and glance.view.finished_at == now
+        :borrowed_from(lender) => @newest[lender].view == glance.view
+      }
   }
 
   claim every past: History {
@@ -66,7 +69,16 @@ pub fn Scan.finish_collect(edit self, now: Step) -> Glance? {
     return @glance(Frozen.of(@own_view(now)), :matching_collects, now)
   }
 
-  lender = try @lender()
+  lender = @lender() else {
+    prove if is_advancing(old @collects, @newest) { is_advancing(@collects, @newest) } by {
+      if (old @collects).last() is some(previous) {
+        a_change_is_a_new_mover(@collects[0], previous, versions(@newest))
+      }
+    }
+
+    return none
+  }
+
   view = @newest[lender].view else panic("every update carries a view")
   prove every past: History {
     if (old self).can_finish(past, now) {

@@ -6,11 +6,32 @@ pub spec fn Glance.is_justified(self, past: History) -> Bool {
   past.is_true_view(@view)
     and @requested_at <= @view.started_at
     and @view.finished_at <= @returned_at <= past.now()
+    and @collects.size <= past.assistants() + 2
+}
+
+// Each collect after the first has found one more assistant's update, and nobody has made two.
+pub spec fn is_advancing(collects: [List<Size>], newest: [Record]) -> Bool {
+  last = collects.last() else return true
+  first = collects[0]
+  first.size == last.size == newest.size
+    and collects.size <= 1 + count_moved(first, last)
+    and every assistant, record in newest {
+      first[assistant] <= last[assistant] <= record.entry.version
+    }
+}
+
+spec fn count_moved(first: [Size], last: [Size]) -> Int {
+  claim 0 <= result <= first.size
+
+  if first.size == 0 or last.size != first.size { return 0 }
+  end = first.size - 1
+  count_moved(first[..end], last[..end]) + Int(first[end] < last[end])
 }
 
 // The first collect missed no update that was made by the time of the request.
 spec fn Scan.is_sound(self, past: History) -> Bool {
   past.is_full_set(@newest)
+    and is_advancing(@collects, @newest)
     and @requested_at <= @collect_started_at <= past.now()
     and (every found in @collects { found.size == past.assistants() })
     and if @collects.size == 0 {
@@ -63,5 +84,16 @@ proof fn lent_view_is_recent(past: History, requested_at: Int, first: Int, recor
       record.entry.version - 1,
       first + 1,
     )
+  }
+}
+
+proof fn a_change_is_a_new_mover(first: [Size], previous: [Size], found: [Size]) {
+  require first.size == previous.size == found.size
+  require every at in 0..first.size { first[at] <= previous[at] <= found[at] <= first[at] + 1 }
+  claim count_moved(first, found) >= count_moved(first, previous) + Int(found != previous)
+
+  if first.size > 0 {
+    end = first.size - 1
+    a_change_is_a_new_mover(first[..end], previous[..end], found[..end])
   }
 }
