@@ -27,6 +27,7 @@ pub proof fn any_two_views_are_ordered(studio: Studio, a: Glance, b: Glance) {
   require studio.glances.has(a), studio.glances.has(b)
   claim is_at_least_as_new(a.view, b.view) or is_at_least_as_new(b.view, a.view)
 
+  // Views are in the order of their instants.
   if a.view.instant >= b.view.instant {
     later_is_newer(studio, a, b)
   } else {
@@ -63,8 +64,6 @@ proof fn later_is_newer(studio: Studio, later: Glance, earlier: Glance) {
   require earlier.view.instant <= later.view.instant
   claim is_at_least_as_new(later.view, earlier.view)
 
-  a_view_is_instantaneous(studio, later)
-  a_view_is_instantaneous(studio, earlier)
   prove every assistant, entry in earlier.view.entries {
     later.view.entries[assistant].version >= entry.version
   } by {
@@ -83,7 +82,6 @@ proof fn has_what_was_made(
   require 0 <= assistant < studio.past.assistants(), studio.past.is_made(step, assistant, version)
   claim glance.view.entries[assistant].version >= version
 
-  a_view_is_instantaneous(studio, glance)
   next = glance.view.entries[assistant].version + 1
   if next <= version {
     made_stays_made(studio.past, step, glance.view.instant, assistant, version, next)

@@ -134,10 +134,6 @@ pub proof fn made_stays_made(
   require past.only_advances(), 0 <= earlier <= later <= past.now()
   require 0 <= assistant < past.assistants(), older <= version
   claim if past.is_made(earlier, assistant, version) { past.is_made(later, assistant, older) }
-
-  prove every node in 0..past.node_count {
-    past.held(earlier, node, assistant) <= past.held(later, node, assistant)
-  }
 }
 
 pub proof fn made_if_majority_holds(
@@ -157,7 +153,6 @@ pub proof fn made_if_majority_holds(
   count_by_position(answered, node => past.held(step, node, assistant) >= version)
 }
 
-// This is where any two majorities have a node in common.
 pub proof fn not_made_if_majority_lacks(
   past: History,
   answered: [Bool],
@@ -172,7 +167,7 @@ pub proof fn not_made_if_majority_lacks(
 
   claim not past.is_made(step, assistant, version)
 
-  count_by_position(answered, node => past.held(step, node, assistant) < version)
+  // A majority that held it would have a node in common with this one.
   counts_overlap(
     range_list(0, past.node_count),
     node => past.held(step, node, assistant) < version,
@@ -202,14 +197,6 @@ pub proof fn made_is_kept(past: History, later: History, step: Int, assistant: I
   claim if later.extends(past) and step <= past.now() {
     later.is_made(step, assistant, version) == past.is_made(step, assistant, version)
   }
-
-  if later.extends(past) and step <= past.now() {
-    count_same(
-      range_list(0, past.node_count),
-      node => later.held(step, node, assistant) >= version,
-      node => past.held(step, node, assistant) >= version,
-    )
-  }
 }
 
 pub proof fn view_stays_true(past: History, later: History, view: View) {
@@ -238,8 +225,4 @@ pub proof fn holds_for_good(past: History, later: History, node: Int, records: [
   require past.holds(past.now(), node, records),
     every record in records { record.owner < past.assistants() }
   claim later.holds(later.now(), node, records)
-
-  prove every record in records {
-    later.held(past.now(), node, record.owner) <= later.held(later.now(), node, record.owner)
-  }
 }

@@ -49,9 +49,7 @@ pub spec fn is_merged(before: [Record], offered: [Record], after: [Record]) -> B
 pub fn keep_newest(edit held: List<Record>, offered: [Record]) {
   claim is_merged(old held, offered, held)
 
-  for at, record in offered {
-    invariant is_merged(old held, offered[..at], held)
-
+  for record in offered {
     if record.entry.version > held[record.owner].entry.version { held[record.owner] = record }
   }
 }

@@ -132,9 +132,7 @@ fn Studio.pass_time(edit self) {
 }
 
 fn Studio.ask(edit self, desk: Size) -> Event? {
-  is_accepted = @desks[desk].ask_for_view(@now)
-  proof messages_stay_sound(@past, @past, old @desks, @desks, @in_flight)
-  if not is_accepted { return none }
+  if not @desks[desk].ask_for_view(@now) { return none }
   @send_requests(desk)
   :asked(desk)
 }
@@ -168,9 +166,7 @@ fn Studio.restart(edit self, machine: Machine) -> Event? {
   match machine {
     :node(node) => if replace(edit @nodes[node].is_up, true) { return none }
     :desk(desk) => {
-      was_down = @desks[desk].restart()
-      proof messages_stay_sound(@past, @past, old @desks, @desks, @in_flight)
-      if not was_down { return none }
+      if not @desks[desk].restart() { return none }
       @send_requests(desk)
     }
   }

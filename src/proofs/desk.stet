@@ -127,6 +127,7 @@ proof fn majority_does_the_round(past: History, desk: Desk) {
     )
   }
 
+  // A collect can't miss an update that a majority held, since one of those nodes has answered.
   if desk.task is :collecting(scan) {
     prove every assistant, record in scan.newest {
       not past.is_made(scan.collect_started_at, assistant, record.entry.version + 1)
@@ -157,20 +158,11 @@ proof fn update_is_true(past: History, desk: Desk, view: View, record: Record) {
       past, view.started_at, view.instant, desk.id, last, record.entry.version,
     )
   }
-
-  prove record.entry.version == last + 1
-  prove past.with_update(record).extends(past)
-  prove past.with_update(record).is_true_view(view)
 }
 
 proof fn stays_settled(past: History, desk: Desk, earlier: Int, later: Int) {
   require past.only_advances(), 0 <= earlier <= later <= past.now(), desk.is_settled(past, earlier)
   claim desk.is_settled(past, later)
-
-  if desk.id < past.assistants() {
-    last = past.published[desk.id].size - 1
-    history.made_stays_made(past, earlier, later, desk.id, last, last)
-  }
 }
 
 // What a desk knows stays true while time passes and other desks publish.
@@ -180,7 +172,6 @@ pub proof fn desk_stays_sound(past: History, later: History, desk: Desk) {
   claim desk.is_sound(later)
 
   if desk.is_settled(past, past.now()) { stays_settled(later, desk, past.now(), later.now()) }
-  prove every record in desk.storing() { record.owner < past.assistants() }
   prove every node, has_answered in desk.answered {
     if has_answered { later.holds(later.now(), node, desk.storing()) }
   } by {

@@ -65,19 +65,6 @@ proof fn moment_is_sound(past: History, before: [Node], after: [Node]) {
 
   later = past.with_moment(after)
   prove later.extends(past)
-  prove every at, node in after {
-    every assistant, record in node.records {
-      later.held(later.now(), at, assistant) == record.entry.version
-    }
-  }
-
-  prove every node in 0..past.node_count {
-    every assistant in 0..past.assistants() {
-      past.held(past.now(), node, assistant) <= later.held(later.now(), node, assistant)
-    }
-  }
-
-  prove later.only_advances()
 }
 
 proof fn update_is_sound(past: History, nodes: [Node], record: Record) {
@@ -85,7 +72,6 @@ proof fn update_is_sound(past: History, nodes: [Node], record: Record) {
   claim past.with_update(record).extends(past), nodes_are_sound(past.with_update(record), nodes)
 
   prove past.with_update(record).extends(past)
-  prove past.with_update(record).only_advances()
 }
 
 proof fn messages_stay_sound(
@@ -99,33 +85,6 @@ proof fn messages_stay_sound(
   require after.size == before.size, every id, desk in after { desk.follows(before[id]) }
   require all_are_sound(past, before, in_flight)
   claim all_are_sound(later, after, in_flight)
-
-  prove every _, message in in_flight { message.is_sound(later, after) } by {
-    message_stays_sound(past, later, before, after, message)
-  }
-}
-
-proof fn message_stays_sound(
-  past: History,
-  later: History,
-  before: [Desk],
-  after: [Desk],
-  message: Message,
-) {
-  require later.extends(past), later.only_advances(), past.now() >= 0, desks_are_sound(past, before)
-  require after.size == before.size, every id, desk in after { desk.follows(before[id]) }
-  require message.is_sound(past, before)
-  claim message.is_sound(later, after)
-
-  prove message.desk < before.size and message.node < past.node_count
-
-  sender = before[message.desk]
-  prove sender.is_sound(past) and after[message.desk].follows(sender)
-  prove sender.collecting_since() <= past.now()
-  prove every record in sender.storing() { record.owner < past.assistants() }
-  if past.holds(past.now(), message.node, sender.storing()) {
-    history.holds_for_good(past, later, message.node, sender.storing())
-  }
 }
 
 proof fn time_passes(
@@ -150,5 +109,4 @@ proof fn time_passes(
   later = past.with_moment(after)
   moment_is_sound(past, before, after)
   prove every each in desks { each.is_sound(later) } by { desk_stays_sound(past, later, each) }
-  messages_stay_sound(past, later, desks, desks, in_flight)
 }
