@@ -40,6 +40,13 @@ test "a run that loses its majority says so, and exits with 3" with scenarios {
   })
 }
 
+test "a refusal says what's allowed" with scenarios {
+  with_tool(() => {
+    expect run_command("--nodes 0").stderr
+      == "glance: --nodes must be 1 to 4294967295 (see --help)\n"
+  })
+}
+
 test "a number that's out of range is refused" with scenarios {
   arguments = each(
     "--pages 0",

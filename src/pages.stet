@@ -4,7 +4,7 @@
 // who tones them. A page stays on the inker's list until the toner has it, so at any one instant
 // it's on somebody's list. But a view that mixes an old list with a new one can lose it.
 
-pub type Count = Int where 1 <= it <= u32.max_value()
+pub type Count = Int where 1 <= it <= 4_294_967_295
 
 pub data Chapter { pages: Count, assistants: Count }
 

@@ -87,12 +87,12 @@ pub fn run<E>(settings: Settings, report: fn(Step, Event) fails E) -> Summary {
     audit.observe(simulator.studio.now, simulator.studio.nodes, event)
   }
 
-  Summary {
-    ..summary,
-    is_finished: simulator.is_finished(),
-    steps: simulator.studio.now,
-    messages: simulator.studio.sent,
+  is_finished = simulator.is_finished()
+  if not is_finished and simulator.has_majority() {
+    panic("the work stopped with a majority alive")
   }
+
+  Summary { ..summary, is_finished, steps: simulator.studio.now, messages: simulator.studio.sent }
 }
 
 fn Summary.count(edit self, event: Event) {
@@ -116,6 +116,8 @@ fn Simulator.new(settings: Settings) -> Simulator {
   fatal_updates = List.filled_by(settings.faults.dead_nodes, _ => 1 + rng.below(updates))
   Simulator { settings, studio, rng, timed_rounds, fatal_updates }
 }
+
+fn Simulator.has_majority(self) -> Bool { 2 * @dead_nodes.size < @settings.nodes }
 
 fn Simulator.is_finished(self) -> Bool {
   @studio.desks.all(desk => {
@@ -208,7 +210,7 @@ fn Simulator.wake(edit self, desk: Size, round: Size) -> Action? {
     }
     :collecting(_) | :writing_back(_) | :writing(_) => {
       // A real desk would keep trying, but without a majority the run would never end.
-      if 2 * @dead_nodes.size >= @settings.nodes { return none }
+      if not @has_majority() { return none }
       @schedule(resend_after, :wake(desk, round))
       :resend(desk)
     }

@@ -20,3 +20,9 @@ expect_text first 'Updates: 30.'
 views=$(grep -c 'gets the view' first)
 [ "$(grep -c 'desks stood this way' first)" = "$views" ]
 expect_text first "Views: $views."
+
+# A long chapter, and a crowded studio, with every kind of fault.
+"$PROGRAM" --quiet --pages 20000 --dead-nodes 2 > long
+expect_text long 'Updates: 100000.'
+"$PROGRAM" --quiet --pages 400 --assistants 100 --readers 50 --nodes 21 --dead-nodes 10 > crowded
+expect_text crowded 'Updates: 2000.'
