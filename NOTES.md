@@ -17,3 +17,15 @@
 4. If my view is borrowed, it was taken entirely during my own request.
 5. No view loses a page.
 6. Busy assistants can't keep me waiting forever, and nor can a minority of dead nodes.
+
+## Other rules
+- The pages are split into one batch for each assistant, in order. Each assistant's batch is toned
+  by the next, and the last one's by the first. A lone assistant does both jobs.
+- A page takes five updates: inking, handing on, receiving, striking off and toning.
+- Assistants' views are printed as well as readers'. A request that a crash cuts short prints
+  nothing, and the desk asks again after it restarts.
+- A run ends when every desk has seen the chapter finished, or when no majority of nodes is left.
+- Desks always restart. Only the nodes of `--dead-nodes`, which are the lowest-numbered, stay down.
+- `--loss` and `--repeats` stop at 99, since a run would never end at 100. A repeat may itself be
+  lost or repeated. Counts of pages, desks and nodes have to fit in 32 bits.
+- The same options give the same run.
