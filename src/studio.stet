@@ -158,7 +158,6 @@ fn Studio.crash(edit self, machine: Machine) -> Event? {
     :desk(desk) => @desks[desk].crash()
   }
 
-  proof messages_stay_sound(@past, @past, old @desks, @desks, @in_flight)
   if was_up { :crashed(machine) } else { none }
 }
 
