@@ -33,6 +33,41 @@ test "a quiet run prints only the heading and the summary" with scenarios {
   })
 }
 
+// What a quiet run should print, if the simulator is given these settings.
+fn quiet_output(settings: Settings) -> Text {
+  "{report.heading(settings)}\n{report.closing(simulator.run(settings, (_, _) => {}))}\n"
+}
+
+test "each option reaches the simulator" with scenarios {
+  expected = quiet_output(Settings {
+    chapter: Chapter { pages: 4, assistants: 2 },
+    readers: 3,
+    nodes: 6,
+    seed: 7,
+    faults: Faults { loss: 10, repeats: 20, crashes: 50, dead_nodes: 1 },
+  })
+
+  with_tool(() => {
+    studio = "--pages 4 --assistants 2 --readers 3 --nodes 6 --seed 7"
+    faults = "--loss 10 --repeats 20 --crashes 50 --dead-nodes 1"
+    expect run_command("{studio} {faults} --quiet") == CommandResult { stdout: expected }
+  })
+}
+
+test "a run with no options has the usual studio, and a few faults" with scenarios {
+  expected = quiet_output(Settings {
+    chapter: Chapter { pages: 6, assistants: 3 },
+    readers: 2,
+    nodes: 5,
+    seed: 1,
+    faults: Faults { loss: 5, repeats: 5, crashes: 20 },
+  })
+
+  with_tool(() => {
+    expect run_command("--quiet") == CommandResult { stdout: expected }
+  })
+}
+
 test "a run that loses its majority says so, and exits with 3" with scenarios {
   with_tool(() => {
     result = run_command("--dead-nodes 3")

@@ -82,3 +82,80 @@ test "a seed repeats its run, and another seed gives another" {
   expect events_of(usual) == events_of(usual)
   expect events_of(usual) != events_of(Settings { ..usual, seed: 2 })
 }
+
+// All that the simulator has the studio do, in order.
+fn actions_of(settings: Settings) -> List<Action> {
+  var simulator = Simulator(settings), actions = List<Action>()
+  while simulator.next_action() is some(action) {
+    actions.push(action)
+    if simulator.studio.step(action) is some(event) { simulator.plan_faults(event) }
+  }
+
+  actions
+}
+
+// A rate of 0 has to be exact. Each test draws enough for any other to be within three points.
+fn is_near(count: Size, total: Size, percent: Percent) -> Bool {
+  if percent == 0 { count == 0 } else { (100 * count - percent * total).abs() <= 3 * total }
+}
+
+test "messages are lost and repeated at their rates, and the rest are delivered once" {
+  (loss, repeats) = each((0, 0), (30, 0), (0, 30), (10, 40))
+  settings = Settings { ..usual, faults: Faults { loss, repeats } }
+  var lost = Set<MessageId>(), repeated = Set<MessageId>(), delivered = Set<MessageId>()
+  for action in actions_of(settings) {
+    if action is :lose(id) | :duplicate(id) | :deliver(id) {
+      expect not lost.has(id) and not delivered.has(id)
+    }
+
+    match action {
+      :lose(id) => lost.add(id)
+      :duplicate(id) => repeated.add(id)
+      :deliver(id) => delivered.add(id)
+      else => {}
+    }
+  }
+
+  messages = run(settings, (_, _) => {}).messages
+  expect lost.size + delivered.size == messages and delivered.has_all(repeated)
+  expect is_near(lost.size, messages, loss)
+  expect is_near(repeated.size, delivered.size, repeats)
+}
+
+test "crashes come at their rate" {
+  crashes = each(0, 30, 100)
+  chapter = Chapter { pages: 300, assistants: 1 }
+  settings = Settings { chapter, readers: 0, nodes: 1, seed: 1, faults: Faults { crashes } }
+  expect is_near(actions_of(settings).count(action => action is :crash(_)), 5 * 300, crashes)
+}
+
+test "the lowest-numbered nodes die and stay down, and every other machine comes back" {
+  dead_nodes = each(0..=2)
+  faults = Faults { crashes: each(0, 100), dead_nodes }
+  var down = Set<Machine>()
+  for (_, event) in events_of(Settings { ..usual, faults, seed: each(1..=3) }) {
+    match event {
+      :crashed(machine) => down.add(machine)
+      :restarted(machine) => expect down.swap_remove(machine)
+      else => {}
+    }
+  }
+
+  expect down == Set.of(List.filled_by(dead_nodes, node => Machine.node(node)))
+}
+
+test "the summary counts what happened" {
+  settings = Settings { ..usual, faults: Faults { loss: 5, repeats: 5, crashes: 50 } }
+  (events, actions) = (events_of(settings).map(((_, event)) => event), actions_of(settings))
+  glances = events.filter_map(event => if event is :returned(glance) { glance } else { none })
+  expect run(settings, (_, _) => {}) == Summary {
+    is_finished: true,
+    steps: actions.size,
+    messages: actions.count(action => action is :deliver(_) | :lose(_)),
+    updates: events.count(event => event is :finished(_)),
+    crashes: events.count(event => event is :crashed(_)),
+    views: glances.size,
+    borrowed_views: glances.count(glance => glance.source is :borrowed_from(_)),
+    most_collects: glances.map(glance => glance.collects.size).max() else 0,
+  }
+}
