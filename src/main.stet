@@ -32,6 +32,11 @@ fn Options.settings(self) -> Settings {
 }
 
 fn main() -> u8 {
+  // No option can make a view break a rule, so no test of the command could check these.
+  claim if simulator.run failed _ { result == 1 }
+  claim simulator.run never failed or io.print_error called
+  claim before report.closing(summary) { simulator.run returned summary }
+
   options = cli.read<Options>("glance") catch e { return cli.report(e) }
   settings = options.settings()
   Console.print(report.heading(settings))

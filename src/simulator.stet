@@ -74,25 +74,33 @@ type Simulator {
 
 // Passes each event to `report`. It fails with a Violation just after a view that breaks a rule.
 pub fn run<E>(settings: Settings, report: fn(Step, Event) fails E) -> Summary {
-  var simulator = Simulator(settings), summary = Summary {}
-  var audit = Audit(settings.chapter, simulator.studio.desks.size)
-  while simulator.next_action() is some(action) {
-    event = simulator.studio.step(action)
+  // The audit is shown each step, with its event, before the next is taken or the run succeeds.
+  claim before Studio.step { Audit.observe.calls.size == Studio.step.calls.size }
+  claim before Audit.observe(_, _, _, event) { last Studio.step returned event }
+  claim if succeeds {
+    Audit.observe.calls.size == Studio.step.calls.size and Audit.observe never failed
+  }
+
+  var simulator = Simulator(settings)
+  simulator.run(report)
+}
+
+fn Simulator.run<E>(edit self, report: fn(Step, Event) fails E) -> Summary {
+  var audit = Audit(@settings.chapter, @studio.desks.size), summary = Summary {}
+  while @next_action() is some(action) {
+    event = @studio.step(action)
     if event is some(happened) {
-      report(simulator.studio.now, happened)
+      report(@studio.now, happened)
       summary.count(happened)
-      simulator.plan_faults(happened)
+      @plan_faults(happened)
     }
 
-    audit.observe(simulator.studio.now, simulator.studio.nodes, event)
+    audit.observe(@studio.now, @studio.nodes, event)
   }
 
-  is_finished = simulator.is_finished()
-  if not is_finished and simulator.has_majority() {
-    panic("the work stopped with a majority alive")
-  }
-
-  Summary { ..summary, is_finished, steps: simulator.studio.now, messages: simulator.studio.sent }
+  is_finished = @is_finished()
+  if not is_finished and @has_majority() { panic("the work stopped with a majority alive") }
+  Summary { ..summary, is_finished, steps: @studio.now, messages: @studio.sent }
 }
 
 fn Summary.count(edit self, event: Event) {

@@ -159,3 +159,16 @@ test "the summary counts what happened" {
     most_collects: glances.map(glance => glance.collects.size).max() else 0,
   }
 }
+
+test "a run stops just after the first view that breaks a rule" {
+  // The audit isn't told of this first update, so to the audit, a view that has it is made up.
+  var simulator =
+    Simulator(Settings { ..usual, chapter: Chapter { pages: 1, assistants: 1 }, readers: 0 })
+  while simulator.next_action() is some(action) {
+    if simulator.studio.step(action) is some(:finished(_)) { break }
+  }
+
+  var views = 0
+  expect simulator.run((_, event) => if event is :returned(_) { views += 1 }) fails :invented
+  expect views == 1
+}
