@@ -17,7 +17,7 @@ pub proof fn a_view_is_instantaneous(studio: Studio, glance: Glance) {
   claim glance.requested_at <= glance.view.instant <= glance.returned_at
   claim glance.view.entries.size == studio.past.assistants()
   claim every assistant, entry in glance.view.entries {
-    studio.past.published[assistant].get(entry.version) == entry.progress
+    studio.past.published[assistant].get(entry.version)?.entry == entry
       and studio.past.is_made(glance.view.instant, assistant, entry.version)
       and not studio.past.is_made(glance.view.instant, assistant, entry.version + 1)
   }
@@ -51,6 +51,33 @@ pub proof fn a_view_is_taken_during_its_request(studio: Studio, glance: Glance) 
     <= glance.view.started_at
     <= glance.view.finished_at
     <= glance.returned_at
+}
+
+// The reason that's printed with a desk's own view is true: the last two collects match, they are
+// the view, and this desk took it from the request to the reply.
+pub proof fn matching_collects_are_the_view(studio: Studio, glance: Glance) {
+  require studio.glances.has(glance), glance.source is :matching_collects
+  claim glance.collects.size >= 2
+  claim every found in glance.collects[glance.collects.size - 2..] {
+    found == glance.view.entries.map(entry => entry.version)
+  }
+
+  claim glance.view.taken_by == glance.desk
+  claim glance.view.started_at == glance.requested_at, glance.view.finished_at == glance.returned_at
+}
+
+// The reason that's printed with a borrowed view is true: the lender went up by at least two from
+// the first collect to the last, and stored this view in the update that the last one found.
+pub proof fn a_lender_moved_twice_and_stored_the_view(
+  studio: Studio,
+  glance: Glance,
+  lender: Size,
+) {
+  require studio.glances.has(glance), glance.source == :borrowed_from(lender)
+  claim glance.collects.first()?.get(lender) is some(first)
+    and glance.collects.last()?.get(lender) is some(last)
+    and last >= first + 2
+    and studio.past.published[lender].get(last)?.view == glance.view
 }
 
 // Busy assistants can only make a reader collect again so many times.

@@ -2,12 +2,12 @@
 // This is only for proofs, and none of it is built.
 import ./node { Node }
 import ./pages { Progress }
-import ./records { Record, View, is_merged }
+import ./records { Entry, Record, View, is_merged }
 
 pub spec data History {
   node_count: Int,
-  moments: List<List<Node>>,        // The nodes after each step, from step 0.
-  published: List<List<Progress>>,  // By assistant, and then by version.
+  moments: List<List<Node>>,      // The nodes after each step, from step 0.
+  published: List<List<Record>>,  // By assistant, and then by version.
 }
 
 pub spec fn History.now(self) -> Int { @moments.size - 1 }
@@ -43,14 +43,17 @@ pub spec fn History.only_advances(self) -> Bool {
   }
 }
 
-pub spec fn History.was_published(self, assistant: Int, version: Int, progress: Progress) -> Bool {
+pub spec fn History.was_published(self, assistant: Int, entry: Entry) -> Bool {
   0 <= assistant < @assistants()
-    and 0 <= version < @published[assistant].size
-    and @published[assistant][version] == progress
+    and entry.version < @published[assistant].size
+    and @published[assistant][entry.version].entry == entry
 }
 
 pub spec fn History.starts_blank(self) -> Bool {
-  every assistant in 0..@assistants() { @was_published(assistant, 0, Progress {}) }
+  every assistant, records in @published {
+    @was_published(assistant, Entry { version: 0, progress: Progress {} })
+      and records[0].view is none
+  }
 }
 
 // The view has each assistant's last update that was made by its instant.
@@ -59,7 +62,7 @@ pub spec fn History.is_true_view(self, view: View) -> Bool {
   view.started_at <= view.instant <= view.finished_at <= @now()
     and view.entries.size == @assistants()
     and every assistant, entry in view.entries {
-      @was_published(assistant, entry.version, entry.progress)
+      @was_published(assistant, entry)
         and @is_made(view.instant, assistant, entry.version)
         and not @is_made(view.instant, assistant, entry.version + 1)
     }
@@ -68,11 +71,13 @@ pub spec fn History.is_true_view(self, view: View) -> Bool {
 // The owner published this record, and only started on its view once the previous update was made.
 pub spec fn History.is_true_record(self, record: Record) -> Bool {
   opaque
-  @was_published(record.owner, record.entry.version, record.entry.progress) and match record.view {
-    none => record.entry.version == 0
-    some(view) =>
-      @is_true_view(view) and @is_made(view.started_at, record.owner, record.entry.version - 1)
-  }
+  @was_published(record.owner, record.entry)
+    and @published[record.owner][record.entry.version].view == record.view
+    and match record.view {
+      none => record.entry.version == 0
+      some(view) =>
+        @is_true_view(view) and @is_made(view.started_at, record.owner, record.entry.version - 1)
+    }
 }
 
 // There's one true record for each assistant, in order.
@@ -99,12 +104,8 @@ pub spec fn History.extends(self, past: History) -> Bool {
     and every assistant, updates in past.published { updates.is_prefix_of(@published[assistant]) }
 }
 
-pub spec fn first(nodes: [Node], assistants: Int) -> History {
-  History {
-    node_count: nodes.size,
-    moments: [nodes],
-    published: range_list(0, assistants).map(_ => [Progress {}]),
-  }
+pub spec fn first(nodes: [Node], blank: [Record]) -> History {
+  History { node_count: nodes.size, moments: [nodes], published: blank.map(record => [record]) }
 }
 
 pub spec fn History.with_moment(self, nodes: [Node]) -> History {
@@ -113,10 +114,7 @@ pub spec fn History.with_moment(self, nodes: [Node]) -> History {
 
 pub spec fn History.with_update(self, record: Record) -> History {
   earlier = @published.get(record.owner) else return self
-  History {
-    ..self,
-    published: @published.with_item_at(record.owner, earlier + [record.entry.progress]),
-  }
+  History { ..self, published: @published.with_item_at(record.owner, earlier + [record]) }
 }
 
 pub spec fn is_majority(answered: [Bool]) -> Bool {

@@ -57,10 +57,14 @@ pub fn Studio.new(nodes: Size, assistants: Size, readers: Size) -> Studio {
   require nodes >= 1
 
   blank_nodes = List.filled(nodes, Node(assistants))
-  proof first_history_is_sound(history.first(blank_nodes, assistants), blank_nodes, assistants)
+  proof first_history_is_sound(
+    history.first(blank_nodes, blank_nodes[0].records),
+    blank_nodes,
+    assistants,
+  )
   Studio {
     now: 0,
-    past: proof_only(history.first(blank_nodes, assistants)),
+    past: proof_only(history.first(blank_nodes, blank_nodes[0].records)),
     nodes: blank_nodes,
     desks: List.filled_by(assistants + readers, id => Desk(id, assistants, nodes)),
     in_flight: Map(),

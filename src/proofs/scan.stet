@@ -7,6 +7,23 @@ pub spec fn Glance.is_justified(self, past: History) -> Bool {
     and @requested_at <= @view.started_at
     and @view.finished_at <= @returned_at <= past.now()
     and @collects.size <= past.assistants() + 2
+    and @has_true_reason(past)
+}
+
+// The collects show what the source says that they do.
+spec fn Glance.has_true_reason(self, past: History) -> Bool {
+  if @collects.size < 2 { return false }
+  (first, last) = (@collects[0], @collects[@collects.size - 1])
+  first.size == last.size == past.assistants() and match @source {
+    :matching_collects => last == @collects[@collects.size - 2]
+      and last == @view.entries.map(entry => entry.version)
+      and @view.taken_by == @desk
+      and @view.started_at == @requested_at
+      and @view.finished_at == @returned_at
+    :borrowed_from(lender) => lender < past.assistants()
+      and first[lender] + 2 <= last[lender] < past.published[lender].size
+      and past.published[lender][last[lender]].view == @view
+  }
 }
 
 // Each collect after the first has found one more assistant's update, and nobody has made two.

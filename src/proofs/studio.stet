@@ -36,7 +36,7 @@ spec fn Finish.is_sound(self, past: History) -> Bool {
 }
 
 proof fn first_history_is_sound(past: History, nodes: [Node], assistants: Size) {
-  require nodes.size >= 1, past == history.first(nodes, assistants)
+  require nodes.size >= 1, past == history.first(nodes, nodes[0].records)
   require every node in nodes {
     node.records.size == assistants and every owner, record in node.records {
       record.owner == owner
