@@ -80,6 +80,18 @@ pub proof fn a_lender_moved_twice_and_stored_the_view(
     and studio.past.published[lender].get(last)?.view == glance.view
 }
 
+// A borrowed view names the desk that first took it, and when. That desk really returned it then.
+pub proof fn a_view_was_taken_as_it_says(studio: Studio, glance: Glance) {
+  require studio.glances.has(glance)
+  claim any own in studio.glances {
+    own.source is :matching_collects
+      and own.view == glance.view
+      and own.desk == glance.view.taken_by
+      and own.requested_at == glance.view.started_at
+      and own.returned_at == glance.view.finished_at
+  }
+}
+
 // Busy assistants can only make a reader collect again so many times.
 pub proof fn a_view_takes_few_collects(studio: Studio, glance: Glance) {
   require studio.glances.has(glance)

@@ -6,7 +6,7 @@ import ./desk { Desk, desk_stays_sound }
 import ./history { History }
 import ./node { Node, Reply, Request }
 import ./pages { Progress }
-import ./records { Record, Step }
+import ./records { Record, Step, View }
 import ./scan { Glance }
 
 pub type Machine = node(Size) | desk(Size)
@@ -52,6 +52,7 @@ pub type Studio {
   claim all_are_sound(@past, @desks, @in_flight)
   claim every glance in @glances { glance.is_justified(@past) }
   claim every finish in @finishes { finish.is_sound(@past) }
+  claim views_were_taken(@past, @desks, @glances)
 
 pub fn Studio.new(nodes: Size, assistants: Size, readers: Size) -> Studio {
   require nodes >= 1
@@ -184,12 +185,10 @@ fn Studio.deliver(edit self, message: Message) -> Event? {
   round = @desks[message.desk].round
   outcome = @desks[message.desk].receive(message.node, message.round, reply, @now)
   proof messages_stay_sound(@past, @past, old @desks, @desks, @in_flight)
+  if outcome is some(:returned(glance)) { @glances = proof_only(@glances + [glance]) }
   if @desks[message.desk].round != round { @send_requests(message.desk) }
   match try outcome {
-    :returned(glance) => {
-      @glances = proof_only(@glances + [glance])
-      :returned(glance)
-    }
+    :returned(glance) => :returned(glance)
     :finished(record) => {
       @finishes = proof_only(@finishes + [Finish { step: @now, record }])
       :finished(record)

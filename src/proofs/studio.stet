@@ -35,6 +35,27 @@ spec fn Finish.is_sound(self, past: History) -> Bool {
     and past.is_made(@step, @record.owner, @record.entry.version)
 }
 
+// Some desk returned this view as its own.
+pub spec fn was_taken(glances: [Glance], view: View) -> Bool {
+  any glance in glances {
+    glance.source is :matching_collects and glance.view.value == view
+  }
+}
+
+// A view may be lent again and again, but none comes from nowhere.
+spec fn views_were_taken(past: History, desks: [Desk], glances: [Glance]) -> Bool {
+  opaque
+  (every glance in glances { was_taken(glances, glance.view) })
+    and (every desk in desks {
+      if desk.task is :viewed(view) { was_taken(glances, view) }
+    })
+    and every records in past.published {
+      every record in records {
+        if record.view is some(view) { was_taken(glances, view) }
+      }
+    }
+}
+
 proof fn first_history_is_sound(past: History, nodes: [Node], assistants: Size) {
   require nodes.size >= 1, past == history.first(nodes, nodes[0].records)
   require every node in nodes {
