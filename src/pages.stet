@@ -3,6 +3,7 @@
 // Each assistant inks one batch of the chapter's pages, and hands them on to the next assistant,
 // who tones them. A page stays on the inker's list until the toner has it, so at any one instant
 // it's on somebody's list. But a view that mixes an old list with a new one can lose it.
+part proofs/pages
 
 pub type Count = Int where 1 <= it <= 4_294_967_295
 
@@ -24,11 +25,26 @@ pub data Progress {
 
 pub type Chore = ink | hand_on | receive | strike_off | tone
 
+// An assistant's list has a pile of pages for each of these.
+pub table Stage | label: Str {
+  penciled      | "penciled"
+  inked         | "inked"
+  handed_on     | "handed on"
+  received      | "received"
+  toned         | "toned"
+}
+
 pub fn Pages.count(self) -> Int { @end - @first }
+
+// These pages from position `from` up to, but not including, `to`.
+fn Pages.between(self, from: Int, to: Int) -> Pages {
+  Pages { first: @first + from, end: @first + to }
+}
 
 // The pages that this assistant inks. Batches differ in size by at most one page.
 pub fn Chapter.batch(self, inker: Size) -> Pages {
   require inker < @assistants
+  claim 1 <= result.first <= result.end <= @pages + 1
 
   (each, spare) = (@pages / @assistants, @pages % @assistants)
   first = 1 + inker * each + min(inker, spare)
@@ -37,6 +53,32 @@ pub fn Chapter.batch(self, inker: Size) -> Pages {
 
 pub fn Chapter.toner_for(self, inker: Size) -> Size { (inker + 1) % @assistants }
 pub fn Chapter.inker_for(self, toner: Size) -> Size { (toner + @assistants - 1) % @assistants }
+
+// The pages that an assistant's list shows at one stage. There are none if `end` isn't past
+// `first`.
+pub fn Chapter.pile(self, assistant: Size, progress: Progress, stage: Stage) -> Pages {
+  (own, incoming) = (@batch(assistant), @batch(@inker_for(assistant)))
+  match stage {
+    :penciled => own.between(progress.inked, own.count())
+    :inked => own.between(progress.handed_on, progress.inked)
+    :handed_on => own.between(progress.struck_off, progress.handed_on)
+    :received => incoming.between(progress.toned, progress.received)
+    :toned => incoming.between(0, progress.toned)
+  }
+}
+
+// Each of the chapter's pages is in a pile on somebody's list.
+pub spec fn Chapter.lists_every_page(self, desks: [Progress]) -> Bool {
+  desks.size == @assistants and every page in 1..=@pages { @lists(desks, page) }
+}
+
+pub spec fn Chapter.lists(self, desks: [Progress], page: Int) -> Bool {
+  desks.size == @assistants and any assistant, progress in desks {
+    any stage: Stage { @pile(assistant, progress, stage).has(page) }
+  }
+}
+
+spec fn Pages.has(self, page: Int) -> Bool { @first <= page < @end }
 
 // What an assistant who sees these desks may do next.
 pub fn Chapter.chores(self, desks: [Progress], assistant: Size) -> List<Chore> {
@@ -62,6 +104,10 @@ pub fn Progress.after(self, chore: Chore) -> Progress {
 
 // The first page that's on nobody's list: its inker has struck it off, and its toner hasn't got it.
 pub fn Chapter.lost_page(self, desks: [Progress]) -> Int? {
+  claim if result is none and desks.size == @assistants { @lists_every_page(desks) } by {
+    no_page_is_lost(self, desks)
+  }
+
   for inker, progress in desks {
     received = desks[@toner_for(inker)].received
     if received < progress.struck_off { return @batch(inker).first + received }

@@ -44,3 +44,20 @@ test "a view that mixes two instants loses a page" {
   expect chapter.lost_page([inker_after, toner_after]) is none
   expect chapter.lost_page([inker_after, toner_before]) == 1
 }
+
+test "a page is called lost just when it's the first that's in no pile" {
+  chapter = Chapter { pages: 5, assistants: 2 }
+  desks: List<Progress> = [
+    Progress { inked: 3, handed_on: 3, struck_off: each(0..=3), received: each(0..=2) },
+    Progress { inked: 2, handed_on: 2, struck_off: each(0..=2), received: each(0..=3) },
+  ]
+  var missing: List<Int> = [1, 2, 3, 4, 5]
+  for assistant, progress in desks {
+    for stage in Stage.all {
+      pile = chapter.pile(assistant, progress, stage)
+      missing.retain(page => page < pile.first or page >= pile.end)
+    }
+  }
+
+  expect chapter.lost_page(desks) == missing.first()
+}

@@ -1,5 +1,5 @@
 // Puts a run into words.
-import ./pages { Chapter, Pages, Progress }
+import ./pages { Chapter, Pages, Progress, Stage }
 import ./records { Step }
 import ./scan { Glance }
 import ./simulator { Settings, Summary }
@@ -84,23 +84,14 @@ fn justification(chapter: Chapter, glance: Glance) -> List<Text> {
 
 // The pages on an assistant's list, as in "inked 2; handed on 1; toned 5-6".
 fn page_list(chapter: Chapter, assistant: Size, progress: Progress) -> Text {
-  own = chapter.batch(assistant)
-  incoming = chapter.batch(chapter.inker_for(assistant))
-  piles = [
-    pile("penciled", own, progress.inked, own.count()),
-    pile("inked", own, progress.handed_on, progress.inked),
-    pile("handed on", own, progress.struck_off, progress.handed_on),
-    pile("received", incoming, progress.toned, progress.received),
-    pile("toned", incoming, 0, progress.toned),
-  ].filter_map(text => text)
+  piles = Stage.all.filter_map(stage => pile_text(stage, chapter.pile(assistant, progress, stage)))
   if piles.is_empty() { "no pages" } else { piles.join("; ") }
 }
 
-// Names the pages of a batch from position `from` up to `to`, if there are any.
-fn pile(stage: Str, batch: Pages, from: Int, to: Int) -> Text? {
-  (first, last) = (batch.first + from, batch.first + to - 1)
+fn pile_text(stage: Stage, pile: Pages) -> Text? {
+  (first, last) = (pile.first, pile.end - 1)
   if first > last { return none }
-  if first == last { "{stage} {first}" } else { "{stage} {first}-{last}" }
+  if first == last { "{stage.label} {first}" } else { "{stage.label} {first}-{last}" }
 }
 
 fn name(chapter: Chapter, desk: Size) -> Text {
