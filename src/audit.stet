@@ -77,16 +77,13 @@ fn Audit.note_majorities(edit self, now: Step, nodes: [Node]) {
 }
 
 fn Audit.check(edit self, glance: Glance, now: Step) {
-  entries = glance.view.entries
-  versions = entries.map(entry => entry.version)
+  versions = glance.view.entries.map(entry => entry.version)
   if not is_at_least(versions, @requesters[glance.desk].finished_then) { fail Violation.stale }
   if not @fits_in_order(versions) { fail Violation.unordered }
   if not @is_fairly_borrowed(glance, now) { fail Violation.badly_borrowed }
   if not @is_published(glance.view) { fail Violation.invented }
   if not @is_instantaneous(glance, now) { fail Violation.not_instantaneous }
-  if @chapter.lost_page(entries.map(entry => entry.progress)) is not none {
-    fail Violation.lost_page
-  }
+  if @chapter.lost_page(glance.view.desks()) is not none { fail Violation.lost_page }
 }
 
 fn is_at_least(newer: [Size], older: [Size]) -> Bool {

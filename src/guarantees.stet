@@ -1,6 +1,8 @@
 // The rules that users rely on, for any number of nodes and desks, and any schedule. Each is about
 // all that a studio has ever returned.
+import ./handover { keeps_to_chores }
 import ./history { made_stays_made }
+import ./pages { Chapter }
 import ./records { View }
 import ./scan { Glance }
 import ./studio { Finish, Studio }
@@ -51,6 +53,16 @@ pub proof fn a_view_is_taken_during_its_request(studio: Studio, glance: Glance) 
     <= glance.view.started_at
     <= glance.view.finished_at
     <= glance.returned_at
+}
+
+// Every page of the chapter is in a pile on somebody's list, and no other page is. The simulator
+// proves that its assistants keep to their chores.
+pub proof fn no_view_loses_a_page(studio: Studio, chapter: Chapter, glance: Glance) {
+  require studio.glances.has(glance), keeps_to_chores(chapter, studio.past.published)
+  claim chapter.lists_every_page(glance.view.desks())
+  claim chapter.lists_only_its_pages(glance.view.desks())
+
+  handover.true_view_is_whole(chapter, studio.past, glance.view)
 }
 
 // The reason that's printed with a desk's own view is true: the last two collects match, they are
@@ -106,7 +118,7 @@ proof fn later_is_newer(studio: Studio, later: Glance, earlier: Glance) {
   prove every assistant, entry in earlier.view.entries {
     later.view.entries[assistant].version >= entry.version
   } by {
-    has_what_was_made(studio, later, earlier.view.instant, assistant, entry.version)
+    history.later_view_is_newer(studio.past, later.view, earlier.view, assistant)
   }
 }
 

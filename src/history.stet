@@ -75,9 +75,20 @@ pub spec fn History.is_true_record(self, record: Record) -> Bool {
     and @published[record.owner][record.entry.version].view == record.view
     and match record.view {
       none => record.entry.version == 0
-      some(view) =>
-        @is_true_view(view) and @is_made(view.started_at, record.owner, record.entry.version - 1)
+      some(view) => @is_true_view(view)
+        and @is_made(view.started_at, record.owner, record.entry.version - 1)
+        and view.entries.get(record.owner)?.version == record.entry.version - 1
     }
+}
+
+// Each assistant's updates are numbered in the order that they were published.
+pub spec fn History.has_true_updates(self) -> Bool {
+  opaque
+  every assistant, records in @published {
+    every version, record in records {
+      record.owner == assistant and record.entry.version == version and @is_true_record(record)
+    }
+  }
 }
 
 // There's one true record for each assistant, in order.
@@ -132,6 +143,17 @@ pub proof fn made_stays_made(
   require past.only_advances(), 0 <= earlier <= later <= past.now()
   require 0 <= assistant < past.assistants(), older <= version
   claim if past.is_made(earlier, assistant, version) { past.is_made(later, assistant, older) }
+}
+
+pub proof fn later_view_is_newer(past: History, later: View, earlier: View, assistant: Int) {
+  require past.only_advances(), past.is_true_view(later), past.is_true_view(earlier)
+  require earlier.instant <= later.instant, 0 <= assistant < past.assistants()
+  claim later.entries[assistant].version >= earlier.entries[assistant].version
+
+  (version, next) = (earlier.entries[assistant].version, later.entries[assistant].version + 1)
+  if next <= version {
+    made_stays_made(past, earlier.instant, later.instant, assistant, version, next)
+  }
 }
 
 pub proof fn made_if_majority_holds(

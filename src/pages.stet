@@ -80,8 +80,35 @@ pub spec fn Chapter.lists(self, desks: [Progress], page: Int) -> Bool {
 
 spec fn Pages.has(self, page: Int) -> Bool { @first <= page < @end }
 
+// No pile has a page from outside the chapter.
+pub spec fn Chapter.lists_only_its_pages(self, desks: [Progress]) -> Bool {
+  desks.size == @assistants and every assistant, progress in desks {
+    every stage: Stage {
+      pile = @pile(assistant, progress, stage)
+      1 <= pile.first <= pile.end <= @pages + 1
+    }
+  }
+}
+
+// An assistant who sees these desks may go on to `next`. No count goes back, and none goes past the
+// one that it waits for.
+pub spec fn Chapter.allows(self, desks: [Progress], assistant: Size, next: Progress) -> Bool {
+  if desks.size != @assistants or assistant >= @assistants { return false }
+  (own, inker, toner) =
+    (desks[assistant], desks[@inker_for(assistant)], desks[@toner_for(assistant)])
+  own.inked <= next.inked <= max(own.inked, @batch(assistant).count())
+    and own.handed_on <= next.handed_on <= max(own.handed_on, own.inked)
+    and own.received <= next.received <= max(own.received, inker.handed_on)
+    and own.struck_off <= next.struck_off <= max(own.struck_off, toner.received)
+    and own.toned <= next.toned <= max(own.toned, own.received)
+}
+
 // What an assistant who sees these desks may do next.
 pub fn Chapter.chores(self, desks: [Progress], assistant: Size) -> List<Chore> {
+  claim if desks.size == @assistants {
+    every chore in result { @allows(desks, assistant, desks[assistant].after(chore)) }
+  }
+
   own = desks[assistant]
   Chore.all.filter(chore => match chore {
     :ink => own.inked < @batch(assistant).count()

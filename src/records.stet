@@ -17,6 +17,8 @@ pub data View {
   finished_at: Step,
 }
 
+pub fn View.desks(self) -> List<Progress> { @entries.map(entry => entry.progress) }
+
 // Only the owner makes new versions of a record. Each carries the view that the owner got just
 // before, for a reader to borrow.
 pub data Record { owner: Size, entry: Entry, view: Frozen<View>? }

@@ -2,7 +2,7 @@
 // chores and readers keep looking, each until they see the chapter finished.
 import random
 import ./audit { Audit }
-import ./pages { Chapter, Chore, Count, Progress }
+import ./pages { Chapter, Chore, Count }
 import ./records { Step, View }
 import ./studio { Action, Event, Machine, MessageId, Studio }
 
@@ -129,7 +129,7 @@ fn Simulator.has_majority(self) -> Bool { 2 * @dead_nodes.size < @settings.nodes
 
 fn Simulator.is_finished(self) -> Bool {
   @studio.desks.all(desk => {
-    desk.task is :viewed(view) and @settings.chapter.is_finished(progress_in(view))
+    desk.task is :viewed(view) and @settings.chapter.is_finished(view.desks())
   })
 }
 
@@ -212,7 +212,7 @@ fn Simulator.wake(edit self, desk: Size, round: Size) -> Action? {
     :down(_) => none
     :idle => :ask(desk)
     :viewed(view) => {
-      if @settings.chapter.is_finished(progress_in(view)) { return none }
+      if @settings.chapter.is_finished(view.desks()) { return none }
       chore = @rng.choice(@chores(desk, view)) else return :ask(desk)
       :publish(desk, view.entries[desk].progress.after(chore))
     }
@@ -252,7 +252,5 @@ fn Simulator.pick_victim(edit self, writer: Size) -> Machine {
 }
 
 fn Simulator.chores(self, desk: Size, view: View) -> List<Chore> {
-  if @is_assistant(desk) { @settings.chapter.chores(progress_in(view), desk) } else { [] }
+  if @is_assistant(desk) { @settings.chapter.chores(view.desks(), desk) } else { [] }
 }
-
-fn progress_in(view: View) -> List<Progress> { view.entries.map(entry => entry.progress) }

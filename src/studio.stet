@@ -48,6 +48,7 @@ pub type Studio {
   pub readonly finishes: ProofOnly<List<Finish>> = proof_only([]),
 }
   claim @past.now() == @now and nodes_are_sound(@past, @nodes)
+  claim @past.has_true_updates()
   claim desks_are_sound(@past, @desks)
   claim all_are_sound(@past, @desks, @in_flight)
   claim every glance in @glances { glance.is_justified(@past) }
@@ -86,6 +87,12 @@ pub fn Studio.step(edit self, action: Action) -> Event? {
     } else {
       (old @past).published
     }
+
+  claim if result is some(:published(record)) {
+    action == :publish(record.owner, record.entry.progress)
+      and (old @desks)[record.owner].task is :viewed(view)
+      and record.view == view
+  }
 
   claim if result is some(:asked(desk)) { @desks[desk].requested_at() == @now }
   claim if result is some(:returned(glance)) { glance.returned_at == @now }

@@ -7,6 +7,24 @@ spec fn Chapter.strikes_off_safely(self, desks: [Progress]) -> Bool {
     and every inker, progress in desks { progress.struck_off <= desks[@toner_for(inker)].received }
 }
 
+// No count of this assistant's is past the one that it waits for.
+pub spec fn Chapter.is_in_order(self, desks: [Progress], assistant: Size, own: Progress) -> Bool {
+  desks.size == @assistants
+    and assistant < @assistants
+    and own.handed_on <= own.inked <= @batch(assistant).count()
+    and own.toned <= own.received <= desks[@inker_for(assistant)].handed_on
+    and own.struck_off <= desks[@toner_for(assistant)].received
+}
+
+pub proof fn lists_are_whole(chapter: Chapter, desks: [Progress]) {
+  require desks.size == chapter.assistants
+  require every assistant, own in desks { chapter.is_in_order(desks, assistant, own) }
+  claim chapter.lists_every_page(desks), chapter.lists_only_its_pages(desks)
+
+  no_page_is_lost(chapter, desks)
+  prove every inker in 0..desks.size { chapter.inker_for(chapter.toner_for(inker)) == inker }
+}
+
 proof fn no_page_is_lost(chapter: Chapter, desks: [Progress]) {
   require chapter.strikes_off_safely(desks)
   claim chapter.lists_every_page(desks)
