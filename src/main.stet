@@ -32,6 +32,14 @@ fn Options.settings(self) -> Settings {
 }
 
 fn main() -> u8 {
+  // No view that's printed loses a page, or has one that isn't in the chapter.
+  claim before report.describe(chapter, _, event) {
+    if event is :returned(glance) {
+      chapter.lists_every_page(glance.view.desks())
+        and chapter.lists_only_its_pages(glance.view.desks())
+    }
+  }
+
   // No option can make a view break a rule, so no test of the command could check these.
   claim if simulator.run failed _ { result == 1 }
   claim simulator.run never failed or io.print_error called

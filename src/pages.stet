@@ -34,7 +34,12 @@ pub table Stage | label: Str {
   toned         | "toned"
 }
 
-pub fn Pages.count(self) -> Int { @end - @first }
+pub fn Pages.count(self) -> Int {
+  require 1 <= @first <= @end
+  claim never panics
+
+  @end - @first
+}
 
 // These pages from position `from` up to, but not including, `to`.
 fn Pages.between(self, from: Int, to: Int) -> Pages {
@@ -57,6 +62,9 @@ pub fn Chapter.inker_for(self, toner: Size) -> Size { (toner + @assistants - 1) 
 // The pages that an assistant's list shows at one stage. There are none if `end` isn't past
 // `first`.
 pub fn Chapter.pile(self, assistant: Size, progress: Progress, stage: Stage) -> Pages {
+  require assistant < @assistants
+  claim never panics
+
   (own, incoming) = (@batch(assistant), @batch(@inker_for(assistant)))
   match stage {
     :penciled => own.between(progress.inked, own.count())

@@ -2,6 +2,8 @@
 // chores and readers keep looking, each until they see the chapter finished.
 import random
 import ./audit { Audit }
+import ./guarantees
+import ./handover { keeps_to_chores }
 import ./pages { Chapter, Chore, Count }
 import ./records { Step, View }
 import ./studio { Action, Event, Machine, MessageId, Studio }
@@ -51,7 +53,8 @@ pub data Summary {
 
 type Task =
   | carry(MessageId)
-  | act(Action)
+  | deliver(MessageId)
+  | crash(Machine)
   | kill(node: Size)
   | restart(Machine)
   | wake(desk: Size, round: Size)  // This lapses if the desk goes on to another round.
@@ -71,6 +74,7 @@ type Simulator {
   fatal_updates: List<Int>,  // For each node that's to die, the update after which it does.
   dead_nodes: Set<Size> = Set(),
 }
+  claim keeps_to_chores(@settings.chapter, @studio.past.published)
 
 // Passes each event to `report`. It fails with a Violation just after a view that breaks a rule.
 pub fn run<E>(settings: Settings, report: fn(Step, Event) fails E) -> Summary {
@@ -90,6 +94,10 @@ fn Simulator.run<E>(edit self, report: fn(Step, Event) fails E) -> Summary {
   while @next_action() is some(action) {
     event = @studio.step(action)
     if event is some(happened) {
+      proof if happened is :returned(glance) {
+        guarantees.no_view_loses_a_page(@studio, @settings.chapter, glance)
+      }
+
       report(@studio.now, happened)
       summary.count(happened)
       @plan_faults(happened)
@@ -135,6 +143,12 @@ fn Simulator.is_finished(self) -> Bool {
 
 // Returns none when nothing is left to happen.
 fn Simulator.next_action(edit self) -> Action? {
+  claim @settings == old @settings
+  claim if result is some(:publish(desk, progress)) {
+    @studio.desks[desk].task is :viewed(view)
+      and @settings.chapter.allows(view.desks(), desk, progress)
+  }
+
   @time_new_messages()
   @time_new_rounds()
   loop {
@@ -189,7 +203,8 @@ fn Simulator.pause(edit self, desk: Size) -> Int {
 fn Simulator.action_for(edit self, task: Task) -> Action? {
   match task {
     :carry(id) => @carry(id)
-    :act(action) => action
+    :deliver(id) => :deliver(id)
+    :crash(machine) => :crash(machine)
     :kill(node) => {
       @dead_nodes.add(node)
       :crash(:node(node))
@@ -203,7 +218,7 @@ fn Simulator.action_for(edit self, task: Task) -> Action? {
 fn Simulator.carry(edit self, id: MessageId) -> Action {
   if @happens(@settings.faults.loss) { return :lose(id) }
   if not @happens(@settings.faults.repeats) { return :deliver(id) }
-  @schedule(0, :act(:deliver(id)))
+  @schedule(0, :deliver(id))
   :duplicate(id)
 }
 
@@ -235,7 +250,7 @@ fn Simulator.plan_faults(edit self, event: Event) {
       }
 
       if @happens(@settings.faults.crashes) {
-        @schedule(@up_to(crash_delay), :act(:crash(@pick_victim(record.owner))))
+        @schedule(@up_to(crash_delay), :crash(@pick_victim(record.owner)))
       }
     }
     :crashed(machine) => @schedule(@up_to(longest_outage), :restart(machine))
