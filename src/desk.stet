@@ -1,6 +1,6 @@
 // The rules that a desk follows. Any desk can ask for a view, and an assistant's can then publish
 // an update. A desk works in rounds: it sends one request to every node, and waits for a majority.
-part proofs/desk
+part proofs/desk, proofs/waiting
 
 import ./history { History, is_majority }
 import ./node { Reply, Request }
@@ -94,6 +94,16 @@ pub fn Desk.publish(edit self, progress: Progress) -> Record? {
 
 pub fn Desk.receive(edit self, node: Size, round: Size, reply: Reply, now: Step) -> Outcome? {
   claim @keeps_the_request(old self, result)
+  claim if not is_majority(old @answered) {
+    not is_majority(@answered)
+      and (result is not none
+        or if (old self).awaits(node, round, reply) {
+          @is_nearer(old self)
+        } else {
+          @is_still_at(old self)
+        })
+  }
+
   claim @follows(old self)
   claim every past: History {
     if (old self).is_ready(past, now) and (old self).may_receive(past, node, round, reply) {
@@ -130,6 +140,8 @@ fn Desk.accept(edit self, reply: Reply) -> Bool {
 
 fn Desk.finish_round(edit self, now: Step) -> Outcome? {
   proved require is_majority(@answered)
+  claim @answered.size == old @answered.size and @answers() == 0
+  claim result is not none or (@is_waiting() and @rounds_left() == (old self).rounds_left() - 1)
   claim @keeps_the_request(old self, result)
   claim @follows(old self)
   claim every past: History {

@@ -104,6 +104,19 @@ pub proof fn a_view_was_taken_as_it_says(studio: Studio, glance: Glance) {
   }
 }
 
+// A desk that's still waiting has made few collects too, and needs only so many more answers from
+// the nodes. The claims on `Studio.step` say how that number falls.
+pub proof fn a_waiting_desk_needs_few_answers(studio: Studio, id: Size) {
+  require id < studio.desks.size, studio.desks[id].is_waiting()
+  claim if studio.desks[id].task is :collecting(scan) | :writing_back(scan) {
+    scan.collects.size <= studio.past.assistants() + 1
+  }
+
+  claim 1
+    <= studio.desks[id].answers_needed()
+    <= (2 * studio.past.assistants() + 3) * (studio.nodes.size / 2 + 1)
+}
+
 // Busy assistants can only make a reader collect again so many times.
 pub proof fn a_view_takes_few_collects(studio: Studio, glance: Glance) {
   require studio.glances.has(glance)

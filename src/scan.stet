@@ -40,9 +40,11 @@ pub fn Scan.add_reply(edit self, records: [Record]) { keep_newest(edit @newest, 
 // Call this once a majority of the nodes have replied. If it returns none, a majority has to store
 // `newest` before the next collect starts. Otherwise a later reader could miss what this one saw.
 pub fn Scan.finish_collect(edit self, now: Step) -> Glance? {
-  claim @requested_at == old @requested_at and @collects == old @collects + [versions(@newest)]
+  claim @desk == old @desk and @requested_at == old @requested_at
+  claim @collects == old @collects + [versions(@newest)]
   claim if result is some(glance) {
-    glance.requested_at == @requested_at
+    glance.desk == @desk
+      and glance.requested_at == @requested_at
       and glance.collects == @collects
       and glance.returned_at == now
       and match glance.source {

@@ -50,6 +50,7 @@ pub type Studio {
   claim @past.now() == @now and nodes_are_sound(@past, @nodes)
   claim @past.has_true_updates()
   claim desks_are_sound(@past, @desks)
+  claim every desk in @desks { not history.is_majority(desk.answered) }
   claim all_are_sound(@past, @desks, @in_flight)
   claim every glance in @glances { glance.is_justified(@past) }
   claim every finish in @finishes { finish.is_sound(@past) }
@@ -96,6 +97,13 @@ pub fn Studio.step(edit self, action: Action) -> Event? {
 
   claim if result is some(:asked(desk)) { @desks[desk].requested_at() == @now }
   claim if result is some(:returned(glance)) { glance.returned_at == @now }
+
+  // Nothing but its own crash sets a waiting desk back, or drops its request.
+  claim @desks.size == old @desks.size and every id, before in old @desks {
+    if before.is_waiting() and action != :crash(:desk(id)) {
+      ends_wait(result, before) or @desks[id].is_nearer(before) or @desks[id].is_still_at(before)
+    }
+  }
 
   if action is :deliver(id) and @serve(id) { return none }
   @pass_time()

@@ -8,9 +8,11 @@ pub spec fn Desk.is_sound(self, past: History) -> Bool {
     :down(some(record)) => @is_last_update(past, record)
     :writing(record) => @is_last_update(past, record) and @has_stored(past, [record])
     :writing_back(scan) => scan.is_writing_back(past)
+      and scan.desk == @id
       and @is_settled(past, scan.requested_at)
       and @has_stored(past, scan.newest)
     :collecting(scan) => scan.is_collecting(past)
+      and scan.desk == @id
       and @is_settled(past, scan.requested_at)
       and @has_collected(past, scan)
   }
@@ -66,7 +68,12 @@ pub spec fn Desk.requested_at(self) -> Step? {
 // A request stays open until it's answered, and then the desk has that view.
 pub spec fn Desk.keeps_the_request(self, before: Desk, outcome: Outcome?) -> Bool {
   if outcome is some(:returned(glance)) {
-    before.requested_at() == glance.requested_at and @task is :viewed(view) and view == glance.view
+    before.task is :collecting(scan)
+      and glance.desk == scan.desk
+      and glance.requested_at == scan.requested_at
+      and @task == :viewed(glance.view)
+  } else if outcome is some(:finished(record)) {
+    before.task == :writing(record) and @task is :idle
   } else {
     @requested_at() == before.requested_at()
   }

@@ -35,6 +35,15 @@ spec fn Finish.is_sound(self, past: History) -> Bool {
     and past.is_made(@step, @record.owner, @record.entry.version)
 }
 
+// The event gives the desk what it was waiting for.
+spec fn ends_wait(event: Event?, desk: Desk) -> Bool {
+  match event {
+    some(:returned(glance)) => glance.desk == desk.id and glance.requested_at == desk.requested_at()
+    some(:finished(record)) => record.owner == desk.id and desk.task == :writing(record)
+    else => false
+  }
+}
+
 // Some desk returned this view as its own.
 pub spec fn was_taken(glances: [Glance], view: View) -> Bool {
   any glance in glances {
