@@ -2,6 +2,7 @@
 // all that a studio has ever returned.
 import ./handover { keeps_to_chores }
 import ./history { made_stays_made }
+import ./node { Node }
 import ./pages { Chapter }
 import ./records { View }
 import ./scan { Glance }
@@ -117,6 +118,19 @@ pub proof fn a_waiting_desk_needs_few_answers(studio: Studio, id: Size) {
     <= (2 * studio.past.assistants() + 3) * (studio.nodes.size / 2 + 1)
 }
 
+// While a majority of the nodes are up, one of them has yet to answer, so no desk has to wait for a
+// node that's down.
+pub proof fn a_live_node_can_answer(studio: Studio, id: Size) {
+  require id < studio.desks.size, 2 * studio.nodes.count(node => node.is_up) > studio.nodes.size
+  claim any at, node in studio.nodes { node.is_up and not studio.desks[id].answered[at] }
+
+  if every at, node in studio.nodes {
+    if node.is_up { studio.desks[id].answered[at] }
+  } {
+    live_nodes_answered(studio.nodes, studio.desks[id].answered)
+  }
+}
+
 // Busy assistants can only make a reader collect again so many times.
 pub proof fn a_view_takes_few_collects(studio: Studio, glance: Glance) {
   require studio.glances.has(glance)
@@ -149,5 +163,18 @@ proof fn has_what_was_made(
   next = glance.view.entries[assistant].version + 1
   if next <= version {
     made_stays_made(studio.past, step, glance.view.instant, assistant, version, next)
+  }
+}
+
+proof fn live_nodes_answered(nodes: [Node], answered: [Bool]) {
+  require nodes.size == answered.size,
+    every at, node in nodes {
+      if node.is_up { answered[at] }
+    }
+
+  claim nodes.count(node => node.is_up) <= answered.count(has_answered => has_answered)
+
+  if nodes.size > 0 {
+    live_nodes_answered(nodes[..nodes.size - 1], answered[..nodes.size - 1])
   }
 }

@@ -52,6 +52,7 @@ pub type Studio {
   claim desks_are_sound(@past, @desks)
   claim every desk in @desks { not history.is_majority(desk.answered) }
   claim all_are_sound(@past, @desks, @in_flight)
+  claim every id, _ in @in_flight { id < @sent }
   claim every glance in @glances { glance.is_justified(@past) }
   claim every finish in @finishes { finish.is_sound(@past) }
   claim views_were_taken(@past, @desks, @glances)
@@ -95,6 +96,10 @@ pub fn Studio.step(edit self, action: Action) -> Event? {
       and record.view == view
   }
 
+  claim if action is :ask(desk) and (old @desks)[desk].task is :idle | :viewed(_) {
+    result == :asked(desk)
+  }
+
   claim if result is some(:asked(desk)) { @desks[desk].requested_at() == @now }
   claim if result is some(:returned(glance)) { glance.returned_at == @now }
 
@@ -103,6 +108,28 @@ pub fn Studio.step(edit self, action: Action) -> Event? {
     if before.is_waiting() and action != :crash(:desk(id)) {
       ends_wait(result, before) or @desks[id].is_nearer(before) or @desks[id].is_still_at(before)
     }
+  }
+
+  // Three steps always bring it nearer. A resend asks each node that hasn't answered, a node that's
+  // up replies, and the reply counts.
+  claim if action is :resend(desk) and @desks[desk].is_waiting() {
+    every node, has_answered in @desks[desk].answered { has_answered or @is_asking(desk, node) }
+  }
+
+  claim if action is :deliver(id)
+      and (old @in_flight).get(id) is some(message)
+      and (old self).is_open_request(message)
+      and (old @nodes)[message.node].is_up {
+    @in_flight.get(old @sent) is some(reply)
+      and (reply.desk, reply.node) == (message.desk, message.node)
+      and @is_awaited_reply(reply)
+  }
+
+  claim if action is :deliver(id)
+      and (old @in_flight).get(id) is some(message)
+      and (old self).is_awaited_reply(message) {
+    before = (old @desks)[message.desk]
+    ends_wait(result, before) or @desks[message.desk].is_nearer(before)
   }
 
   if action is :deliver(id) and @serve(id) { return none }
@@ -213,8 +240,16 @@ fn Studio.deliver(edit self, message: Message) -> Event? {
 
 // Sends the desk's request, if it has one, to each node that hasn't answered it.
 fn Studio.send_requests(edit self, desk: Size) {
+  claim if @desks[desk].is_waiting() {
+    every node, has_answered in @desks[desk].answered { has_answered or @is_asking(desk, node) }
+  }
+
   request = @desks[desk].request() else return
   for node in 0..@nodes.size {
+    invariant every earlier in 0..node {
+      @desks[desk].answered[earlier] or @is_asking(desk, earlier)
+    }
+
     if not @desks[desk].answered[node] {
       @send(Message { desk, node, round: @desks[desk].round, body: :request(request) })
     }

@@ -102,6 +102,18 @@ test "a reader waits while a majority is down, and goes on when a node is back w
   expect version_in(studio.finish_glance(reader, [1, 2])) == 1
 }
 
+test "a reader gets a view in five rounds, with a node dead and an assistant who never rests" {
+  var studio = Studio(3, 1, 2)
+  _ = studio.step(:crash(:node(2)))
+  _ = studio.step(:ask(reader))
+  for _ in 0..5 {
+    for _ in 0..each(0..=2) { studio.update() }
+    if studio.run_round(reader, [0, 1, 2]) is some(:returned(_)) { break }
+  }
+
+  expect studio.desks[reader].task is :viewed(_)
+}
+
 // What an unkind network might do next for this desk, if it can only reach these nodes.
 fn Studio.unkind_action(self, edit rng: random.Rng, desk: Size, reachable: [Size]) -> Action {
   match rng.below(100) {

@@ -44,6 +44,26 @@ spec fn ends_wait(event: Event?, desk: Desk) -> Bool {
   }
 }
 
+// The message is its desk's current request, to a node that hasn't answered it.
+spec fn Studio.is_open_request(self, message: Message) -> Bool {
+  desk = @desks.get(message.desk) else return false
+  message.body is :request(request)
+    and desk.request() == request
+    and message.round == desk.round
+    and desk.answered.get(message.node) == false
+}
+
+spec fn Studio.is_asking(self, desk: Int, node: Int) -> Bool {
+  any _, message in @in_flight {
+    message.desk == desk and message.node == node and @is_open_request(message)
+  }
+}
+
+spec fn Studio.is_awaited_reply(self, message: Message) -> Bool {
+  desk = @desks.get(message.desk) else return false
+  message.body is :reply(reply) and desk.awaits(message.node, message.round, reply)
+}
+
 // Some desk returned this view as its own.
 pub spec fn was_taken(glances: [Glance], view: View) -> Bool {
   any glance in glances {
