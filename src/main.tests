@@ -1,5 +1,6 @@
 // These tests run the real main on a simulated machine.
 import server/scenarios { CommandResult, run_command }
+import ./transcript
 
 const lone_assistant = "--pages 1 --assistants 1 --readers 0 --nodes 1"
 const no_faults = "--loss 0 --repeats 0 --crashes 0"
@@ -19,6 +20,17 @@ test "a lone assistant's run begins with a view and an update" with scenarios {
       "     8  Aki starts update 1: inked 1",
       "    10  Aki finishes update 1",
     ]
+  })
+}
+
+test "every printed view lists every page, and the printed run bears out its reason"
+    with scenarios {
+  (pages, assistants) = each((1, 1), (2, 4), (6, 3), (7, 2), (11, 5))
+  seed = each(1..=3)
+  with_tool(() => {
+    result = run_command("--pages {pages} --assistants {assistants} --crashes 50 --seed {seed}")
+    views = transcript.check_views(result.stdout, pages, assistants)
+    expect result.exit_code == 0 and result.stdout.contains("Views: {views}. ")
   })
 }
 

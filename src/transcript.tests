@@ -1,0 +1,113 @@
+// Reads a run's printed text, and checks it as a person could, with no help from the program.
+
+// One view as it was printed.
+data Printed {
+  desk: Text,
+  asked_at: Int,
+  returned_at: Int,
+  entries: List<Text>,  // Each is like "Aki at update 1: penciled 2; inked 1".
+  collects: List<List<Int>>,
+  reason: Text,
+}
+
+pub type Transcript {
+  pages: Size,
+  assistants: Size,
+  views: List<Printed> = [],
+  // For each entry that an update has given, the last view that its assistant got before it.
+  stored: Map<Text, Printed> = Map(),
+}
+
+fn numbers_in(text: Str) -> List<Int> {
+  text.split_in(ascii_set(" -().,:")).filter_map(word => word.to_int())
+}
+
+fn around(text: Str, middle: Str) -> (Str, Str) {
+  (start, some(end)) = text.cut_text(middle) else panic("`{middle}` isn't in `{text}`")
+  (start, end)
+}
+
+fn version_in(entry: Str) -> Int { numbers_in(around(entry, " at update ").1)[0] }
+
+// Checks every view in the output, and returns how many there were.
+pub fn check_views(output: Str, pages: Size, assistants: Size) -> Size {
+  var transcript = Transcript { pages, assistants }
+  lines = output.lines().map(line => line.trim())
+  for at, line in lines {
+    if line.contains(" starts update ") { transcript.read_update(around(line, "  ").1) }
+    if line.contains(" gets the view ") { transcript.read_view(lines[at..]) }
+  }
+
+  transcript.views.size
+}
+
+fn Transcript.read_update(edit self, line: Str) {
+  (name, update) = around(line, " starts ")
+  @stored["{name} at {update}"] = @views.last_where(view => view.desk == name) else panic("no view")
+}
+
+fn Transcript.read_view(edit self, lines: [Str]) {
+  (step, headline) = around(lines[0], "  ")
+  (desk, asked_at) = around(headline, " gets the view asked for at step ")
+  rest = lines[1 + @assistants..]
+  reason_size = if rest[1].starts_with("The last two") { 1 } else { 2 }
+  view = Printed {
+    desk,
+    asked_at: numbers_in(asked_at)[0],
+    returned_at: numbers_in(step)[0],
+    entries: lines[1..1 + @assistants].map(line => "{line}"),
+    collects: rest[0].split_text(") (").map(collect => numbers_in(collect)),
+    reason: rest[1..1 + reason_size].join(" "),
+  }
+
+  expect view.entries.all(entry => version_in(entry) == 0 or @stored.has(entry))
+  @check_pages(view)
+  if reason_size == 1 { check_match(view) } else { @check_loan(view) }
+  @views.push(view)
+}
+
+// Each page is listed once, or else twice while it's on its way from the inker to the toner.
+fn Transcript.check_pages(self, view: Printed) {
+  var stages = List.filled_by(@pages, _ => List<Text>())
+  for entry in view.entries {
+    for pile in around(entry, ": ").1.split_text("; ") {
+      (stage, some(range)) = pile.cut_last(' ') else panic("`{pile}` isn't a pile")
+      if pile == "no pages" { continue }
+      ends = numbers_in(range)
+      for page in ends[0]..=ends[ends.size - 1] { stages[page - 1].push(stage) }
+    }
+  }
+
+  for listed in stages {
+    expect listed.sorted().join(", ") is "penciled" | "inked" | "handed on" | "handed on, received"
+      | "handed on, toned" | "received" | "toned"
+  }
+}
+
+fn check_match(view: Printed) {
+  versions = view.entries.map(entry => version_in(entry))
+  expect view.collects.last_items(2) == [copy versions, copy versions]
+  expect view.asked_at < numbers_in(view.reason)[0] < view.returned_at
+}
+
+fn Transcript.check_loan(self, view: Printed) {
+  (lender, loan) = around(view.reason, " went from ")
+  [first, last, lent, started_at, finished_at, instant] = numbers_in(loan) else panic("{loan}")
+  column =
+    view.entries.find_where(entry => entry.starts_with("{lender} at ")) else panic("{lender}")
+  expect first == view.collects[0][column] and last == view.collects[view.collects.size - 1][column]
+  expect last >= first + 2 and lent == last
+
+  stored = @stored.filter_map((entry, basis) => {
+    if entry.starts_with("{lender} at update {lent}:") { basis.entries } else { none }
+  })
+
+  expect stored == [view.entries]
+
+  // The desk that took it printed it as its own.
+  taker = around(around(loan, ". ").1, " took it ").0
+  own = @views.last_where(earlier => earlier.returned_at == finished_at) else panic("never taken")
+  expect own.desk == taker and own.asked_at == started_at and own.entries == view.entries
+  expect own.reason == "The last two match, so the desks stood this way at step {instant}."
+  expect view.asked_at < started_at and finished_at < view.returned_at
+}
