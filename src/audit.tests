@@ -63,6 +63,43 @@ test "two views that are each newer for one assistant are caught" {
   expect audit.see_glance(glance_at(reader, [0, 1], 1, 6, 11)) fails :unordered
 }
 
+test "a view is compared with earlier views that have more updates, too" {
+  var audit = audit_of_two_updates()
+  audit.see(8, [1, 1], :published(record_of(0, 2)))
+  audit.see(9, [2, 1], :published(record_of(0, 3)))
+  audit.see(10, [3, 1], :returned(glance_at(reader, [3, 1], 1, 10, 10)))
+  expect audit.see_glance(glance_at(reader, [0, 2], 1, 6, 11)) fails :unordered
+}
+
+test "an update counts from when more than half of the nodes hold it" {
+  (nodes, majority) = each((2, 2), (3, 2), (4, 3))
+  var audit = Audit(Chapter { pages: 2, assistants: 2 }, 3)
+  var held = List.filled(nodes, Node { records: records_at([0, 0]) })
+  audit.observe(1, held, :asked(reader))
+  audit.observe(2, held, :published(record_of(0, 1)))
+  for node in 0..nodes {
+    held[node].records = records_at([1, 0])
+    (now, version) = (3 + node, Int(node + 1 >= majority))
+    expect audit.observe(
+      now,
+      held,
+      :returned(glance_at(reader, [version, 0], 1, now, now)),
+    ) succeeds
+  }
+}
+
+test "a view that misstates any of its times is caught" {
+  var audit = audit_of_two_updates(), glance = glance_at(reader, [1, 1], 1, 8, 10)
+  match each(0..4) {
+    0 => glance.requested_at = 2
+    1 => glance.returned_at = 9
+    2 => glance.view.edit_value(view => view.started_at = 2)
+    else => glance.view.edit_value(view => view.finished_at = 9)
+  }
+
+  expect audit.see(10, [1, 1], :returned(glance)) fails :not_instantaneous
+}
+
 test "a borrowed view passes only if the lender took it during the request" {
   var audit = audit_of_two_updates()
   lent = glance_at(0, [0, 0], 2, 2, 3).view
@@ -78,8 +115,34 @@ test "a borrowed view passes only if the lender took it during the request" {
   }) fails :badly_borrowed
 }
 
+test "a borrowed view has to be the lender's, and to lie wholly within the request" {
+  // Assistant 0 takes a view in steps 2-4. The reader asks just before or during that.
+  (asked_at, instant, returned_at, is_fair) =
+    each((1, 3, 7, true), (3, 3, 7, false), (1, 2, 7, false), (1, 3, 4, false))
+  var audit = Audit(Chapter { pages: 2, assistants: 2 }, 3)
+  audit.see(2, [0, 0], :asked(0))
+  audit.see(asked_at, [0, 0], :asked(reader))
+  audit.see(4, [0, 0], :returned(glance_at(0, [0, 0], 2, 3, 4)))
+  audit.see(4, [1, 0], :published(record_of(0, 1)))
+
+  own = glance_at(reader, [1, 0], asked_at, instant, returned_at)
+  borrowed = Glance {
+    ..own,
+    view: glance_at(0, [0, 0], 2, instant, 4).view,
+    source: :borrowed_from(0),
+  }
+
+  if is_fair {
+    expect audit.see_glance(borrowed) succeeds
+  } else {
+    expect audit.see_glance(borrowed) fails :badly_borrowed
+  }
+}
+
 test "an update that nobody published is caught" {
-  var audit = audit_of_two_updates()
+  var audit = audit_of_two_updates(), altered = glance_at(reader, [1, 1], 1, 8, 10)
+  altered.view.edit_value(view => view.entries[1].progress.inked = 0)
+  expect audit.see_glance(altered) fails :invented
   expect audit.see_glance(glance_at(reader, [2, 1], 1, 8, 10)) fails :invented
 }
 
