@@ -43,3 +43,30 @@ test "a large studio numbers the assistants that it has no names for" {
   expect [7, 8, 9].map(desk => name(large, desk)) == ["Hana", "Assistant 9", "Reader 1"]
   expect page_list(large, 8, Progress {}) == "no pages"
 }
+
+test "the heading and the summary put each number in its place" {
+  expect heading(Settings { chapter, readers: 3, nodes: 4, seed: -5 })
+    == "12 pages, 2 assistants, 3 readers, 4 nodes, seed -5"
+  summary = Summary {
+    steps: 1,
+    messages: 2,
+    updates: 3,
+    crashes: 4,
+    views: 5,
+    borrowed_views: 6,
+    most_collects: 7,
+  }
+
+  expect closing(summary).lines() == [
+    "Work has stopped, because no majority of the nodes is left. Every view passed the audit.",
+    "Views: 5. Borrowed: 6. Most collects for one view: 7.",
+    "Updates: 3. Crashes: 4. Messages: 2. Steps: 1.",
+  ]
+}
+
+test "each batch is toned by the next assistant, and the last by the first" {
+  three = Chapter { pages: 3, assistants: 3 }
+  done = Progress { inked: 1, handed_on: 1, struck_off: 1, received: 1, toned: 1 }
+  expect [0, 1, 2].map(assistant => page_list(three, assistant, done))
+    == ["toned 3", "toned 1", "toned 2"]
+}

@@ -57,6 +57,18 @@ test "without a majority the work stops, and no view breaks a rule" {
   expect not run(Settings { ..usual, nodes, faults, seed: each(1..=5) }, (_, _) => {}).is_finished
 }
 
+test "the chapter isn't called finished while any desk has yet to see that it is" {
+  var simulator = Simulator(usual), has_seen_the_end = List.filled(5, false)
+  while simulator.next_action() is some(action) {
+    if simulator.studio.step(action) is some(:returned(glance)) {
+      has_seen_the_end[glance.desk] = glance.view.entries.sum(entry => entry.version) == 5 * 6
+      expect simulator.is_finished() == has_seen_the_end.all(has_seen => has_seen)
+    }
+  }
+
+  expect simulator.is_finished()
+}
+
 test "crashes hit nodes, readers, and assistants in the middle of an update" {
   var is_updating = List.filled(5, false), victims = Set<Text>()
   for (_, event) in events_of(Settings { ..usual, faults: Faults { crashes: 100 } }) {

@@ -114,6 +114,23 @@ test "a reader gets a view in five rounds, with a node dead and an assistant who
   expect studio.desks[reader].task is :viewed(_)
 }
 
+test "a lost message is gone, and a repeated one is on its way twice" {
+  var studio = Studio(2, 1, 2)
+  _ = studio.step(:ask(reader))
+  second = studio.in_flight[1]
+  _ = studio.step(:lose(0))
+  _ = studio.step(:duplicate(1))
+  expect studio.in_flight == Map.of_pairs([(1, copy second), (2, copy second)])
+}
+
+test "an assistant who restarts sends the interrupted update again" {
+  var studio = Studio(3, 1, 2)
+  studio.start_update()
+  _ = studio.step(:crash(:desk(assistant)))
+  _ = studio.step(:restart(:desk(assistant)))
+  expect studio.run_round(assistant, [0, 1]) is some(:finished(_))
+}
+
 // What an unkind network might do next for this desk, if it can only reach these nodes.
 fn Studio.unkind_action(self, edit rng: random.Rng, desk: Size, reachable: [Size]) -> Action {
   match rng.below(100) {
