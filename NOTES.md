@@ -17,6 +17,7 @@
 4. If my view is borrowed, it was taken entirely during my own request.
 5. No view loses a page.
 6. Busy assistants can't keep me waiting forever, and nor can a minority of dead nodes.
+7. The reason that's printed with my view is true.
 
 ## Other rules
 - The pages are split into one batch for each assistant, in order. Each assistant's batch is toned

@@ -52,21 +52,58 @@ src/studio.stet joins these by a network, and src/simulator.stet chooses what ha
 
 ## What's proved
 
-These hold for any number of nodes, assistants and readers, in any order of events, with any crashes
-and any lost or repeated messages. A crash is assumed to spare the disk. They're stated in
-src/guarantees.stet.
+These hold for any number of pages, nodes, assistants and readers, in any order of events, with any
+crashes and any lost or repeated messages. A crash is assumed to spare the disk. They're stated in
+src/guarantees.stet, unless another file is named.
+
+**Views**
 
 - Every view is how the desks stood at one instant during its request. An update counts from when a
   majority of the nodes hold it, or a later one.
 - Of any two views, one is at least as new for every assistant.
 - A view includes every update that finished before it was requested.
 - A view, borrowed or not, was taken entirely during the request that it answers.
-- A view that's returned took at most two collects more than there are assistants.
+- No view loses a page. Each of the chapter's pages is in a pile on somebody's list, and no other
+  page is. That needs the assistants to keep to their chores, which is proved of the simulator, so
+  it holds of every view that the command prints (src/main.stet). The proof ends at each pile's
+  first and last page. Writing those out as text is only tested.
+
+**The reason that comes with a view**
+
+- If it isn't borrowed, the last two collects match, and are the view.
+- If it is, the lender went up by at least two from the first collect to the last, and stored this
+  view in the update that the last one found.
+- The desk that's named as having taken it returned it as its own, over the steps that are given.
+
+Putting these into words is only tested.
+
+**Waiting**
+
+- A request makes at most two collects more than there are assistants, and that's as true of one
+  that's still waiting as of one that was answered.
+- A waiting desk needs at most 2 × assistants + 3 rounds of answers, each from a majority. Only its
+  own crash can add to what it needs, or end its wait with no result (`Studio.step`).
+- While a majority of the nodes are up, one of those has yet to answer it. A resend asks that node,
+  the node replies when the request arrives, and the reply leaves the desk needing fewer answers, or
+  ends its wait (`Studio.step`).
+
+So neither busy assistants nor a dead minority can hold a desk up forever, if it stays up, keeps
+resending, and its messages sometimes get through. That the simulator sees to those is only tested.
+
+**The audit and the exit code**
+
+- The audit is shown every step's event, and the summary is printed only if it has passed them all
+  (src/simulator.stet). If it fails one, the command reports an error and exits with 1
+  (src/main.stet).
 
 ## What's only checked or tested
 
-- That no view loses a page is checked on every view of every run, by an audit that watches the
-  nodes (src/audit.stet). It also checks the first four rules above again.
-- That every request is answered and the chapter gets finished, while a majority of the nodes
-  survive, is only tested. So is the absence of panics.
-- The chores, the simulator's choice of faults, the options and the printed text are only tested.
+- An audit that watches the nodes checks every view of every run (src/audit.stet). It checks again
+  that the view is instantaneous, ordered, up to date and fairly borrowed, and that it loses no
+  page. That the audit would catch a bad view is only tested, on views that are made up.
+- That a run ends, with the chapter finished while a majority of the nodes survive, is only tested.
+  So is the absence of panics: the proofs say nothing of a step that panics.
+- The printed text is only tested. One test reads whole runs back, and checks each view's pages and
+  reason from the text alone (src/transcript.tests).
+- The options, the rates of the faults, that dead nodes stay down, who tones which batch, the
+  summary's counts and the other exit codes are only tested.
