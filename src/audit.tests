@@ -116,7 +116,8 @@ test "a borrowed view passes only if the lender took it during the request" {
 }
 
 test "a borrowed view has to be the lender's, and to lie wholly within the request" {
-  // Assistant 0 takes a view in steps 2-4. The reader asks just before or during that.
+  // Assistant 0 takes a view in steps 2-4. Each unfair case is asked for too late, has another view
+  // than the one that was stored, or is returned too soon.
   (asked_at, instant, returned_at, is_fair) =
     each((1, 3, 7, true), (3, 3, 7, false), (1, 2, 7, false), (1, 3, 4, false))
   var audit = Audit(Chapter { pages: 2, assistants: 2 }, 3)

@@ -58,6 +58,8 @@ proof fn update_is_in_order(
   if record.view is some(basis) {
     update_is_in_order(chapter, past, view, assistant, version - 1)
     if view.instant <= basis.instant { history.later_view_is_newer(past, basis, view, assistant) }
+
+    // Otherwise the update's own view would already have had the update.
     prove basis.instant < view.instant
     later_view_is_further(chapter, past, view, basis, chapter.inker_for(assistant))
     later_view_is_further(chapter, past, view, basis, chapter.toner_for(assistant))
