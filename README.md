@@ -81,8 +81,8 @@ Putting these into words is only tested.
 
 - A request makes at most two collects more than there are assistants, and that's as true of one
   that's still waiting as of one that was answered.
-- A waiting desk needs at most 2 × assistants + 3 rounds of answers, each from a majority. Only its
-  own crash can add to what it needs, or end its wait with no result (`Studio.step`).
+- A waiting desk needs at most (2 × assistants + 3) × (nodes in a majority) more answers. Nothing but
+  its own crash can set it back, or end its wait with no result (`Studio.step`).
 - While a majority of the nodes are up, one of those has yet to answer it. A resend asks that node,
   the node replies when the request arrives, and the reply leaves the desk needing fewer answers, or
   ends its wait (`Studio.step`).
