@@ -80,6 +80,13 @@ test "a run with no options has the usual studio, and a few faults" with scenari
   })
 }
 
+test "--crashes 100 gives a crash for every update" with scenarios {
+  with_tool(() => {
+    expect run_command("--crashes 100 --pages 20 --quiet").stdout
+      .contains("Updates: 100. Crashes: 100.")
+  })
+}
+
 test "a run that loses its majority says so, and exits with 3" with scenarios {
   with_tool(() => {
     result = run_command("--dead-nodes 3")
