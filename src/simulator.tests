@@ -135,10 +135,28 @@ test "messages are lost and repeated at their rates, and the rest are delivered 
 }
 
 test "crashes come at their rate" {
-  crashes = each(0, 30, 100)
-  chapter = Chapter { pages: 300, assistants: 1 }
-  settings = Settings { chapter, readers: 0, nodes: 1, seed: 1, faults: Faults { crashes } }
-  expect is_near(actions_of(settings).count(action => action is :crash(_)), 5 * 300, crashes)
+  crashes = each(0, 30, 70, 100)
+  (assistants, nodes) = each((1, 1), (10, 3))
+  chapter = Chapter { pages: 300, assistants }
+  settings = Settings { chapter, readers: 0, nodes, seed: 1, faults: Faults { crashes } }
+  expect is_near(run(settings, (_, _) => {}).crashes, 5 * 300, crashes)
+}
+
+// A node's death is a crash too, unless it was down at the time.
+test "at the highest rate, every update in any studio brings a crash" (
+  pages: Few,
+  assistants: Few,
+  readers: Readers,
+  nodes: Few,
+  loss: Rate,
+  has_deaths: Bool,
+  seed: Int,
+) {
+  chapter = Chapter { pages, assistants }
+  dead_nodes = if has_deaths { (nodes - 1) / 2 } else { 0 }
+  faults = Faults { loss, crashes: 100, dead_nodes }
+  events = events_of(Settings { chapter, readers, nodes, seed, faults })
+  expect 5 * pages <= events.count(((_, event)) => event is :crashed(_)) <= 5 * pages + dead_nodes
 }
 
 test "the lowest-numbered nodes die and stay down, and every other machine comes back" {
