@@ -26,6 +26,8 @@
 - Assistants' views are printed as well as readers'. A request that a crash cuts short prints
   nothing, and the desk asks again after it restarts.
 - A run ends when every desk has seen the chapter finished, or when no majority of nodes is left.
+- A crash comes just after the update that sets it off has started, so a quick update may be over by
+  then. It hits a node or a desk that's up, if any is.
 - Desks always restart. Only the nodes of `--dead-nodes`, which are the lowest-numbered, stay down.
 - `--loss` and `--repeats` stop at 99, since a run would never end at 100. A repeat may itself be
   lost or repeated. Counts of pages, desks and nodes have to fit in 32 bits.

@@ -14,7 +14,7 @@ data Options {
   seed: Int = 1,                // the same seed repeats a run
   loss: MessagePercent = 5,     // percent of messages that are lost
   repeats: MessagePercent = 5,  // percent of messages that arrive twice
-  crashes: Percent = 20,        // percent of updates during which a node or a desk crashes
+  crashes: Percent = 20,        // percent of updates that set off a crash of a node or a desk
   dead_nodes: u32 = 0,          // nodes that fail for good
   quiet: Bool,                  // print only the heading and the summary
 } where dead_nodes <= nodes, "--dead-nodes is more than --nodes"

@@ -204,7 +204,9 @@ fn Simulator.action_for(edit self, task: Task) -> Action? {
   match task {
     :carry(id) => @carry(id)
     :deliver(id) => :deliver(id)
-    :crash(machine) => :crash(machine)
+    // A victim who's down already can't crash, so any machine that's up takes its place.
+    :crash(victim) if @studio.is_up(victim) => :crash(victim)
+    :crash(_) => :crash(try @rng.choice(@studio.machines_up()))
     :kill(node) => {
       @dead_nodes.add(node)
       :crash(:node(node))

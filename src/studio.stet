@@ -76,6 +76,19 @@ pub fn Studio.new(nodes: Size, assistants: Size, readers: Size) -> Studio {
   }
 }
 
+pub fn Studio.is_up(self, machine: Machine) -> Bool {
+  match machine {
+    :node(node) => @nodes[node].is_up
+    :desk(desk) => @desks[desk].task is not :down(_)
+  }
+}
+
+pub fn Studio.machines_up(self) -> List<Machine> {
+  nodes = List.filled_by(@nodes.size, node => Machine.node(node))
+  desks = List.filled_by(@desks.size, desk => Machine.desk(desk))
+  (nodes + desks).filter(machine => @is_up(machine))
+}
+
 // An action that isn't possible now, such as restarting a machine that's up, only passes the time.
 pub fn Studio.step(edit self, action: Action) -> Event? {
   claim @now == old @now + 1 and @past.extends(old @past)
