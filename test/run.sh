@@ -26,3 +26,9 @@ expect_text first "Views: $views."
 expect_text long 'Updates: 100000.'
 "$PROGRAM" --quiet --pages 400 --assistants 100 --readers 50 --nodes 21 --dead-nodes 10 > crowded
 expect_text crowded 'Updates: 2000.'
+
+# Many readers, or many nodes, take seconds.
+timeout 60 "$PROGRAM" --quiet --readers 20000 > readers || echo 'It failed or timed out.' > readers
+expect_text readers 'Updates: 30.'
+timeout 60 "$PROGRAM" --quiet --nodes 20001 > nodes || echo 'It failed or timed out.' > nodes
+expect_text nodes 'Updates: 30.'
