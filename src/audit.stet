@@ -4,7 +4,7 @@ import ./node { Node }
 import ./pages { Chapter, Progress }
 import ./records { Step, View }
 import ./scan { Glance }
-import ./studio { Event }
+import ./studio { Event, Machine }
 
 pub table Violation | message: Str {
   stale             | "it misses an update that finished before the request"
@@ -21,6 +21,9 @@ type Update {
   made_at: Step?,       // When a majority of the nodes first had it.
 }
 
+// An update that's on its way to a majority, and the nodes that hold it, or a later one.
+type Spread { owner: Size, version: Size, holders: Set<Size> = Set() }
+
 type Requester {
   asked_at: Step = 0,
   finished_then: List<Size> = [],
@@ -31,6 +34,7 @@ pub type Audit {
   chapter: Chapter,
   updates: List<List<Update>>,  // By assistant, and then by version.
   finished: List<Size>,         // Each assistant's last finished version.
+  spreads: List<Spread> = [],
   requesters: List<Requester>,
   seen: List<List<Size>>,  // The versions in each distinct view so far, oldest first.
 }
@@ -46,16 +50,13 @@ pub fn Audit.new(chapter: Chapter, desks: Size) -> Audit {
   }
 }
 
-// Call this after every step. It fails if the step returned a view that breaks a rule.
-pub fn Audit.observe(edit self, now: Step, nodes: [Node], event: Event?) {
-  @note_majorities(now, nodes)
+// Call this after every step, with the one machine that it may have changed. It fails if the step
+// returned a view that breaks a rule.
+pub fn Audit.observe(edit self, now: Step, nodes: [Node], actor: Machine?, event: Event?) {
+  if actor is some(:node(node)) { @note_majorities(now, nodes, node) }
   match event else return {
     :asked(desk) => @requesters[desk] = Requester { asked_at: now, finished_then: @finished }
-    :published(record) => @updates[record.owner].push(Update {
-      progress: record.entry.progress,
-      view: @requesters[record.owner].last_view,
-      made_at: none,
-    })
+    :published(record) => @note_update(record.owner, record.entry.progress)
     :finished(record) => @finished[record.owner] = record.entry.version
     :returned(glance) => {
       @check(glance, now)
@@ -65,15 +66,23 @@ pub fn Audit.observe(edit self, now: Step, nodes: [Node], event: Event?) {
   }
 }
 
-fn Audit.note_majorities(edit self, now: Step, nodes: [Node]) {
-  for assistant in 0..@updates.size {
-    for version in reverse 0..@updates[assistant].size {
-      edit update = @updates[assistant][version]
-      if update.made_at is not none { break }
-      holders = nodes.count(node => node.records[assistant].entry.version >= version)
-      if holders > nodes.size / 2 { update.made_at = now }
+fn Audit.note_update(edit self, owner: Size, progress: Progress) {
+  @spreads.push(Spread { owner, version: @updates[owner].size })
+  @updates[owner].push(Update { progress, view: @requesters[owner].last_view, made_at: none })
+}
+
+fn Audit.note_majorities(edit self, now: Step, nodes: [Node], changed: Size) {
+  for edit spread in @spreads {
+    if nodes[changed].records[spread.owner].entry.version >= spread.version {
+      spread.holders.add(changed)
+    } else {
+      _ = spread.holders.swap_remove(changed)
     }
+
+    if spread.holders.size > nodes.size / 2 { @updates[spread.owner][spread.version].made_at = now }
   }
+
+  @spreads.retain(spread => spread.holders.size <= nodes.size / 2)
 }
 
 fn Audit.check(edit self, glance: Glance, now: Step) {

@@ -6,7 +6,7 @@ const reader = 2
 
 // Two assistants, whose records are on the only node.
 fn Audit.see(edit self, now: Step, held: [Size], event: Event?) {
-  @observe(now, [Node { records: records_at(held) }], event)
+  @observe(now, [Node { records: records_at(held) }], :node(0), event)
 }
 
 fn glance_at(desk: Size, versions: [Size], asked: Step, instant: Step, returned: Step) -> Glance {
@@ -75,14 +75,15 @@ test "an update counts from when more than half of the nodes hold it" {
   (nodes, majority) = each((2, 2), (3, 2), (4, 3))
   var audit = Audit(Chapter { pages: 2, assistants: 2 }, 3)
   var held = List.filled(nodes, Node { records: records_at([0, 0]) })
-  audit.observe(1, held, :asked(reader))
-  audit.observe(2, held, :published(record_of(0, 1)))
+  audit.observe(1, held, :desk(reader), :asked(reader))
+  audit.observe(2, held, :desk(0), :published(record_of(0, 1)))
   for node in 0..nodes {
     held[node].records = records_at([1, 0])
     (now, version) = (3 + node, Int(node + 1 >= majority))
     expect audit.observe(
       now,
       held,
+      :node(node),
       :returned(glance_at(reader, [version, 0], 1, now, now)),
     ) succeeds
   }

@@ -20,13 +20,16 @@ pub type Task =
 pub type Outcome = returned(Glance) | finished(Record)
 
 // The assistants' desks are numbered first, and the rest are readers'.
-pub data Desk {
-  id: Size,
-  assistants: Size,
-  task: Task,
-  round: Size,  // This is on disk too, so that no reply from before a crash is taken for a new one.
-  answered: List<Bool>,  // Whether each node has replied in this round.
+pub type Desk {
+  pub readonly id: Size,
+  pub readonly assistants: Size,
+  pub readonly task: Task,
+  // This is on disk too, so that no reply from before a crash is taken for a new one.
+  pub readonly round: Size,
+  pub readonly answered: List<Bool>,  // Whether each node has replied in this round.
+  answers: Size = 0,
 }
+  claim @answers == @answered.count(has_answered => has_answered)
 
 pub fn Desk.new(id: Size, assistants: Size, nodes: Size) -> Desk {
   Desk { id, assistants, task: :idle, round: 0, answered: List.filled(nodes, false) }
@@ -112,14 +115,14 @@ pub fn Desk.receive(edit self, node: Size, round: Size, reply: Reply, now: Step)
   }
 
   if round != @round or not @accept(reply) { return none }
-  @answered[node] = true
+  if not replace(edit @answered[node], true) { @answers += 1 }
   prove every past: History {
     if (old self).is_ready(past, now) and (old self).may_receive(past, node, round, reply) {
       @is_sound(past)
     }
   }
 
-  if 2 * @answered.count(has_answered => has_answered) <= @answered.size { return none }
+  if 2 * @answers <= @answered.size { return none }
   @finish_round(now)
 }
 
@@ -140,7 +143,7 @@ fn Desk.accept(edit self, reply: Reply) -> Bool {
 
 fn Desk.finish_round(edit self, now: Step) -> Outcome? {
   proved require is_majority(@answered)
-  claim @answered.size == old @answered.size and @answers() == 0
+  claim @answered.size == old @answered.size and @answers == 0
   claim result is not none or (@is_waiting() and @rounds_left() == (old self).rounds_left() - 1)
   claim @keeps_the_request(old self, result)
   claim @follows(old self)
@@ -220,4 +223,5 @@ fn Desk.start_round(edit self, take task: Task) {
   @task = task
   @round += 1
   @answered = List.filled(@answered.size, false)
+  @answers = 0
 }

@@ -67,6 +67,7 @@ type Simulator {
   rng: random.Rng,
   tick: Int = 0,
   timers: Heap<Timer> = Heap(),
+  actor: Machine? = none,  // The one machine that the latest action may have changed.
   // The messages, and each desk's round, that already have their timers.
   timed_messages: Size = 0,
   timed_rounds: List<Size?>,
@@ -80,7 +81,7 @@ type Simulator {
 pub fn run<E>(settings: Settings, report: fn(Step, Event) fails E) -> Summary {
   // The audit is shown each step, with its event, before the next is taken or the run succeeds.
   claim before Studio.step { Audit.observe.calls.size == Studio.step.calls.size }
-  claim before Audit.observe(_, _, _, event) { last Studio.step returned event }
+  claim before Audit.observe(_, _, _, _, event) { last Studio.step returned event }
   claim if succeeds {
     Audit.observe.calls.size == Studio.step.calls.size and Audit.observe never failed
   }
@@ -103,7 +104,7 @@ fn Simulator.run<E>(edit self, report: fn(Step, Event) fails E) -> Summary {
       @plan_faults(happened)
     }
 
-    audit.observe(@studio.now, @studio.nodes, event)
+    audit.observe(@studio.now, @studio.nodes, @actor, event)
   }
 
   is_finished = @is_finished()
@@ -130,7 +131,9 @@ fn Simulator.new(settings: Settings) -> Simulator {
   var rng = random.new(settings.seed)
   updates = settings.chapter.pages * Chore.all.size
   fatal_updates = List.filled_by(settings.faults.dead_nodes, _ => 1 + rng.below(updates))
-  Simulator { settings, studio, rng, timed_rounds, fatal_updates }
+  var simulator = Simulator { settings, studio, rng, timed_rounds, fatal_updates }
+  for desk in 0..simulator.studio.desks.size { simulator.time_new_round(desk) }
+  simulator
 }
 
 fn Simulator.has_majority(self) -> Bool { 2 * @dead_nodes.size < @settings.nodes }
@@ -150,11 +153,13 @@ fn Simulator.next_action(edit self) -> Action? {
   }
 
   @time_new_messages()
-  @time_new_rounds()
+  if @actor is some(:desk(desk)) { @time_new_round(desk) }
   loop {
     timer = try @timers.pop(is_sooner)
     @tick = timer.due
-    if @action_for(timer.task) is some(action) { return action }
+    action = @action_for(timer.task) else continue
+    @actor = @studio.actor(action)
+    return action
   }
 }
 
@@ -183,13 +188,11 @@ fn Simulator.time_new_messages(edit self) {
   @timed_messages = @studio.sent
 }
 
-fn Simulator.time_new_rounds(edit self) {
-  for desk in 0..@studio.desks.size {
-    round = @studio.desks[desk].round
-    if @timed_rounds[desk] == round { continue }
-    @timed_rounds[desk] = round
-    @schedule(@pause(desk), :wake(desk, round))
-  }
+fn Simulator.time_new_round(edit self, desk: Size) {
+  round = @studio.desks[desk].round
+  if @timed_rounds[desk] == round { return }
+  @timed_rounds[desk] = round
+  @schedule(@pause(desk), :wake(desk, round))
 }
 
 fn Simulator.pause(edit self, desk: Size) -> Int {

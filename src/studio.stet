@@ -89,6 +89,19 @@ pub fn Studio.machines_up(self) -> List<Machine> {
   (nodes + desks).filter(machine => @is_up(machine))
 }
 
+// The one machine that this action may change. There's none if it only touches the network.
+pub fn Studio.actor(self, action: Action) -> Machine? {
+  match action {
+    :ask(desk) | :publish(desk, _) | :resend(desk) => :desk(desk)
+    :crash(machine) | :restart(machine) => machine
+    :deliver(id) => {
+      message = try @in_flight.get(id)
+      if message.body is :request(_) { :node(message.node) } else { :desk(message.desk) }
+    }
+    :duplicate(_) | :lose(_) => none
+  }
+}
+
 // An action that isn't possible now, such as restarting a machine that's up, only passes the time.
 pub fn Studio.step(edit self, action: Action) -> Event? {
   claim @now == old @now + 1 and @past.extends(old @past)

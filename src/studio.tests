@@ -168,8 +168,10 @@ test "no view breaks a rule on an unkind schedule" (seed: u32) {
     desk = rng.below(studio.desks.size)
     reachable = rng.sample(List.filled_by(nodes, node => Size(node)), rng.between(1, nodes))
     for _ in 0..rng.below(20) {
-      event = studio.step(studio.unkind_action(edit rng, desk, reachable))
-      audit.observe(studio.now, studio.nodes, event)
+      action = studio.unkind_action(edit rng, desk, reachable)
+      actor = studio.actor(action)
+      event = studio.step(action)
+      audit.observe(studio.now, studio.nodes, actor, event)
       if event is some(:returned(_)) { views += 1 }
     }
   }

@@ -8,7 +8,7 @@ pub spec fn Desk.is_waiting(self) -> Bool {
 
 // The most answers that it may still need, whatever the other desks do.
 pub spec fn Desk.answers_needed(self) -> Int {
-  @rounds_left() * (@answered.size / 2 + 1) - @answers()
+  @rounds_left() * (@answered.size / 2 + 1) - @answers
 }
 
 // This counts the current round. A write-back comes between each two collects.
@@ -20,8 +20,6 @@ pub spec fn Desk.rounds_left(self) -> Int {
     :idle | :viewed(_) | :down(_) => 0
   }
 }
-
-spec fn Desk.answers(self) -> Int { @answered.count(has_answered => has_answered) }
 
 // This is the first answer that the node gives to the current round's request.
 pub spec fn Desk.awaits(self, node: Int, round: Int, reply: Reply) -> Bool {
