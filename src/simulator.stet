@@ -79,9 +79,11 @@ type Simulator {
 
 // Passes each event to `report`. It fails with a Violation just after a view that breaks a rule.
 pub fn run<E>(settings: Settings, report: fn(Step, Event) fails E) -> Summary {
-  // The audit is shown each step, with its event, before the next is taken or the run succeeds.
+  // The audit is shown each step's actor and event, before the next is taken or the run succeeds.
   claim before Studio.step { Audit.observe.calls.size == Studio.step.calls.size }
   claim before Audit.observe(_, _, _, _, event) { last Studio.step returned event }
+  claim before Studio.step(studio, action) { last Studio.actor(studio, action) returned _ }
+  claim before Audit.observe(_, _, _, actor, _) { last Studio.actor returned actor }
   claim if succeeds {
     Audit.observe.calls.size == Studio.step.calls.size and Audit.observe never failed
   }

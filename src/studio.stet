@@ -129,6 +129,15 @@ pub fn Studio.step(edit self, action: Action) -> Event? {
   claim if result is some(:asked(desk)) { @desks[desk].requested_at() == @now }
   claim if result is some(:returned(glance)) { glance.returned_at == @now }
 
+  // No machine changes but the actor, so the simulator and the audit need look at no other.
+  claim @nodes.size == old @nodes.size and every at, before in old @nodes {
+    @nodes[at] == before or (old self).actor(action) == :node(at)
+  }
+
+  claim @desks.size == old @desks.size and every id, before in old @desks {
+    @desks[id] == before or (old self).actor(action) == :desk(id)
+  }
+
   // Nothing but its own crash sets a waiting desk back, or drops its request.
   claim @desks.size == old @desks.size and every id, before in old @desks {
     if before.is_waiting() and action != :crash(:desk(id)) {
