@@ -3,7 +3,8 @@
 # time follows its steps. Assistants are left out, since a message holds a record for each.
 set -eu
 
-# A large studio misses the cache more, which makes its steps up to about three times as slow.
+# These studios miss the cache more, which makes their steps up to about four times as slow. Much
+# larger ones would come near this factor for that reason alone.
 allowed_factor=10
 TIMEFORMAT=%3U
 
@@ -21,9 +22,9 @@ lone='--pages 1 --assistants 1 --readers 0'
 status=0
 for options in \
   '--pages 50000' \
-  '--pages 1 --readers 30000' \
-  '--pages 1 --readers 30000 --crashes 100 --loss 30' \
-  "$lone --nodes 100001" \
+  '--pages 1 --readers 6000' \
+  '--pages 1 --readers 6000 --crashes 100 --loss 30' \
+  "$lone --nodes 30001" \
   "$lone --nodes 30001 --dead-nodes 15000 --crashes 100 --loss 30"
 do
   cost=$(step_cost $options) || { status=1; continue; }
