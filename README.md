@@ -32,8 +32,13 @@ the update that it found for each assistant. These two views are from the first 
               Aki went from update 0 to 2, so this view is borrowed from update 2.
               Aki took it in steps 151-212, within this request. The desks stood this way at step 193.
 
-It exits with 0 when the chapter is finished, 1 if a view breaks a rule, 2 for a wrong option, 3 if
-the work stops for lack of a majority, and 102 if the studio doesn't fit in memory.
+It exits with 0 when every desk has seen the chapter finished, 1 if a view breaks a rule, 2 for a
+wrong option, 3 if the work stops for lack of a majority, 101 if the output can't be written, and
+102 if the system refuses it memory.
+
+Time and memory grow roughly in proportion to the pages, the readers and the nodes, and as the
+square of the assistants: 1,000 of those take about 300 MB. Nothing limits the memory, so a studio
+that's too large may use up the machine's before any is refused.
 
 ## How it works
 
@@ -92,9 +97,9 @@ resending, and its messages sometimes get through. That the simulator sees to th
 
 **The audit and the exit code**
 
-- The audit is shown every step's event, and the summary is printed only if it has passed them all
-  (src/simulator.stet). If it fails one, the command reports an error and exits with 1
-  (src/main.stet).
+- A step changes one machine at most (`Studio.step`). The audit is shown that machine and the event
+  of every step, and the summary is printed only if it has passed them all (src/simulator.stet). If
+  it fails one, the command reports an error and exits with 1 (src/main.stet).
 
 ## What's only checked or tested
 
@@ -106,4 +111,6 @@ resending, and its messages sometimes get through. That the simulator sees to th
 - The printed text is only tested. One test reads whole runs back, and checks each view's pages and
   reason from the text alone (src/transcript.tests).
 - The options, the rates of the faults, that dead nodes stay down, who tones which batch, the
-  summary's counts and the other exit codes are only tested.
+  summary's counts and exit codes 0, 2 and 3 are only tested.
+- That a step takes about as long however many pages, readers or nodes there are is only tested
+  (test/growth.sh).
