@@ -1,22 +1,15 @@
 # Notes
 
 ## Open questions about the spec
-- **When does an update count as made?** The spec asks for a "true instantaneous view", but an
-  update reaches the nodes one at a time. Here it counts from the step at which a majority of the
-  nodes hold it, or a later one from the same assistant.
-- **What does a crash destroy?** The spec doesn't say. Here it destroys memory but not disks. A node
-  saves a record before it answers, and a desk saves an update, and the number of each round of
-  messages, before it sends them. A node may also fail for good, but it never comes back empty. If
-  one did, a view could miss a finished update.
-- **How is a page handed on?** The spec doesn't say. Here the inker marks it as handed on, the next
-  assistant receives it, and only then does the inker strike it off.
-- **Is the chapter finished if nobody can see that it is?** The last update may finish just before
-  the majority is lost, as with `--pages 1 --dead-nodes 3 --seed 7`. Here that counts as work that
-  has stopped, and exits with 3.
-- **How large may a studio be?** The spec sets no limit, so nor does the program. With
-  `--assistants 100000` it takes gigabytes of memory in seconds. It could refuse such a studio.
+- **Is `Reader 1 inks` refused at once, or when its turn comes?** The ticket on scripts doesn't say.
+  Here it's understood, and names a desk that the studio has, so it stops the run at its turn.
+- **May a desk that isn't waiting be told to finish?** The ticket only speaks of a waiting desk.
+  Here that line can't happen, and stops the run.
 
 ## Rules that must always hold
+These hold under any script too, with or without `play`. But a script may leave a desk waiting,
+since nothing happens unless a line says so.
+
 1. The view that I get is how all the desks really stood at one instant during my request.
 2. Of any two views, one is at least as new as the other for every assistant.
 3. My view includes every update that finished before I asked for it.
@@ -24,18 +17,38 @@
 5. No view loses a page.
 6. Busy assistants can't keep me waiting forever, and nor can a minority of dead nodes.
 7. The reason that's printed with my view is true.
+8. My view has exactly the updates that `show` would give as the majority's, at the step when the
+   desks "stood this way".
 
 ## Other rules
+- An update counts as made from the step at which a majority of the nodes hold it, or a later one
+  from the same assistant.
+- A crash destroys memory but not disks. A node saves a record before it answers, and a desk saves
+  an update, and the number of each round of messages, before it sends them. A node may also fail
+  for good, but it never comes back empty.
 - The pages are split into one batch for each assistant, in order. Each assistant's batch is toned
   by the next, and the last one's by the first. A lone assistant does both jobs.
-- A page takes five updates: inking, handing on, receiving, striking off and toning.
+- A page takes five updates: inking, handing on, receiving, striking off and toning. The inker marks
+  it as handed on, the next assistant receives it, and only then does the inker strike it off.
 - Assistants' views are printed as well as readers'. A request that a crash cuts short prints
-  nothing, and the desk asks again after it restarts.
-- A run ends when every desk has seen the chapter finished, or when no majority of nodes is left.
-- A crash comes just after the update that sets it off has started, so a quick update may be over by
-  then. It hits a node or a desk that's up, if any is.
-- Desks always restart. Only the nodes of `--dead-nodes`, which are the lowest-numbered, stay down.
+  nothing, and the simulator has the desk ask again after it restarts.
+- The simulator ends a run when every desk has seen the chapter finished, or when no majority of
+  nodes is left. If the majority is lost just after the last update, as with
+  `--pages 1 --dead-nodes 3 --seed 7`, that counts as work that has stopped, and exits with 3.
+- The simulator's crashes come just after the update that sets one off has started, so a quick
+  update may be over by then. Each hits a node or a desk that's up, if any is.
+- The simulator always restarts desks. Only the nodes of `--dead-nodes`, which are the
+  lowest-numbered, stay down.
 - `--loss` and `--repeats` stop at 99, since a run would never end at 100. Only a message that
   isn't lost is repeated, and a repeat may itself be lost or repeated.
-- Counts of pages, desks and nodes have to fit in 32 bits.
-- The same options give the same run.
+- Counts of pages, desks and nodes have to fit in 32 bits. Nothing else limits a studio's size.
+- The same options and script give the same run.
+- A script's names and numbers are written just as they're printed, so `aki`, `Assistant 1` and
+  `Node 02` are refused. Tabs count as spaces, and CR LF and a byte-order mark are allowed.
+- A node may be listed twice. `reaches` and `sends to` then can't happen, `hears from` needs two
+  held replies, and `finishes on` is the same as if it were listed once.
+- A held reply that arrives at a desk that's down takes its step, and is gone.
+- A `play` that isn't the last sentence is refused before anything is printed, by its own line.
+- The seed and the fault options do nothing until `play`. It also hands over the requests that the
+  script never delivered, however stale, and what's down restarts after an outage of the usual
+  length.
