@@ -2,7 +2,8 @@
 import ./pages { Chapter, Pages, Progress, Stage }
 import ./records { Step }
 import ./scan { Glance }
-import ./simulator { Settings, Summary }
+import ./session { Summary }
+import ./simulator { Settings }
 import ./studio { Event, Machine }
 
 const names: List<Text> = ["Aki", "Ben", "Chie", "Dai", "Emi", "Fumi", "Gen", "Hana"]

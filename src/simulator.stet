@@ -2,10 +2,9 @@
 // chores and readers keep looking, each until they see the chapter finished.
 import random
 import ./audit { Audit }
-import ./guarantees
-import ./handover { keeps_to_chores }
 import ./pages { Chapter, Chore, Count }
 import ./records { Step, View }
+import ./session { Session, Summary }
 import ./studio { Action, Event, Machine, MessageId, Studio }
 
 // These times, in simulated ticks, only decide the order of the steps. Readers are further from the
@@ -40,17 +39,6 @@ pub data Settings {
   faults: Faults = Faults {},
 } where faults.dead_nodes <= nodes
 
-pub data Summary {
-  is_finished: Bool = false,  // Whether every desk saw the chapter finished.
-  steps: Size = 0,
-  messages: Size = 0,
-  updates: Size = 0,
-  crashes: Size = 0,
-  views: Size = 0,
-  borrowed_views: Size = 0,
-  most_collects: Size = 0,
-}
-
 type Task =
   | carry(MessageId)
   | deliver(MessageId)
@@ -63,7 +51,7 @@ type Timer { due: Int, task: Task }
 
 type Simulator {
   settings: Settings,
-  studio: Studio,
+  session: Session,
   rng: random.Rng,
   tick: Int = 0,
   timers: Heap<Timer> = Heap(),
@@ -75,7 +63,7 @@ type Simulator {
   fatal_updates: List<Int>,  // For each node that's to die, the update after which it does.
   dead_nodes: Set<Size> = Set(),
 }
-  claim keeps_to_chores(@settings.chapter, @studio.past.published)
+  claim @session.chapter == @settings.chapter
 
 // Passes each event to `report`. It fails with a Violation just after a view that breaks a rule.
 pub fn run<E>(settings: Settings, report: fn(Step, Event) fails E) -> Summary {
@@ -93,55 +81,30 @@ pub fn run<E>(settings: Settings, report: fn(Step, Event) fails E) -> Summary {
 }
 
 fn Simulator.run<E>(edit self, report: fn(Step, Event) fails E) -> Summary {
-  var audit = Audit(@settings.chapter, @studio.desks.size), summary = Summary {}
   while @next_action() is some(action) {
-    event = @studio.step(action)
-    if event is some(happened) {
-      proof if happened is :returned(glance) {
-        guarantees.no_view_loses_a_page(@studio, @settings.chapter, glance)
-      }
-
-      report(@studio.now, happened)
-      summary.count(happened)
-      @plan_faults(happened)
-    }
-
-    audit.observe(@studio.now, @studio.nodes, @actor, event)
+    if @session.step(action, report) is some(event) { @plan_faults(event) }
   }
 
   is_finished = @is_finished()
   if not is_finished and @has_majority() { panic("the work stopped with a majority alive") }
-  Summary { ..summary, is_finished, steps: @studio.now, messages: @studio.sent }
-}
-
-fn Summary.count(edit self, event: Event) {
-  match event {
-    :returned(glance) => {
-      @views += 1
-      if glance.source is :borrowed_from(_) { @borrowed_views += 1 }
-      @most_collects = max(@most_collects, glance.collects.size)
-    }
-    :finished(_) => @updates += 1
-    :crashed(_) => @crashes += 1
-    :asked(_) | :published(_) | :restarted(_) => {}
-  }
+  @session.summary(is_finished)
 }
 
 fn Simulator.new(settings: Settings) -> Simulator {
-  studio = Studio(settings.nodes, settings.chapter.assistants, settings.readers)
-  timed_rounds = List.filled<Size?>(studio.desks.size, none)
+  session = Session(settings.chapter, settings.nodes, settings.readers)
+  timed_rounds = List.filled<Size?>(session.studio.desks.size, none)
   var rng = random.new(settings.seed)
   updates = settings.chapter.pages * Chore.all.size
   fatal_updates = List.filled_by(settings.faults.dead_nodes, _ => 1 + rng.below(updates))
-  var simulator = Simulator { settings, studio, rng, timed_rounds, fatal_updates }
-  for desk in 0..simulator.studio.desks.size { simulator.time_new_round(desk) }
+  var simulator = Simulator { settings, session, rng, timed_rounds, fatal_updates }
+  for desk in 0..simulator.session.studio.desks.size { simulator.time_new_round(desk) }
   simulator
 }
 
 fn Simulator.has_majority(self) -> Bool { 2 * @dead_nodes.size < @settings.nodes }
 
 fn Simulator.is_finished(self) -> Bool {
-  @studio.desks.all(desk => {
+  @session.studio.desks.all(desk => {
     desk.task is :viewed(view) and @settings.chapter.is_finished(view.desks())
   })
 }
@@ -149,10 +112,7 @@ fn Simulator.is_finished(self) -> Bool {
 // Returns none when nothing is left to happen.
 fn Simulator.next_action(edit self) -> Action? {
   claim @settings == old @settings
-  claim if result is some(:publish(desk, progress)) {
-    @studio.desks[desk].task is :viewed(view)
-      and @settings.chapter.allows(view.desks(), desk, progress)
-  }
+  claim if result is some(action) { @session.allows(action) }
 
   @time_new_messages()
   if @actor is some(:desk(desk)) { @time_new_round(desk) }
@@ -160,7 +120,7 @@ fn Simulator.next_action(edit self) -> Action? {
     timer = try @timers.pop(is_sooner)
     @tick = timer.due
     action = @action_for(timer.task) else continue
-    @actor = @studio.actor(action)
+    @actor = @session.studio.actor(action)
     return action
   }
 }
@@ -176,8 +136,8 @@ fn Simulator.up_to(edit self, ticks: Int) -> Int { 1 + @rng.below(ticks) }
 fn Simulator.is_assistant(self, desk: Size) -> Bool { desk < @settings.chapter.assistants }
 
 fn Simulator.time_new_messages(edit self) {
-  for id in @timed_messages..@studio.sent {
-    var longest = if @is_assistant(@studio.in_flight[id].desk) {
+  for id in @timed_messages..@session.studio.sent {
+    var longest = if @is_assistant(@session.studio.in_flight[id].desk) {
       assistant_delay
     } else {
       reader_delay
@@ -187,18 +147,18 @@ fn Simulator.time_new_messages(edit self) {
     @schedule(@up_to(longest), :carry(id))
   }
 
-  @timed_messages = @studio.sent
+  @timed_messages = @session.studio.sent
 }
 
 fn Simulator.time_new_round(edit self, desk: Size) {
-  round = @studio.desks[desk].round
+  round = @session.studio.desks[desk].round
   if @timed_rounds[desk] == round { return }
   @timed_rounds[desk] = round
   @schedule(@pause(desk), :wake(desk, round))
 }
 
 fn Simulator.pause(edit self, desk: Size) -> Int {
-  match @studio.desks[desk].task {
+  match @session.studio.desks[desk].task {
     :collecting(_) | :writing_back(_) | :writing(_) => resend_after
     :viewed(view) if @chores(desk, view).is_empty() => @up_to(idle_pause)
     :viewed(_) | :idle | :down(_) => @up_to(busy_pause)
@@ -210,15 +170,19 @@ fn Simulator.action_for(edit self, task: Task) -> Action? {
     :carry(id) => @carry(id)
     :deliver(id) => :deliver(id)
     // A victim who's down already can't crash, so any machine that's up takes its place.
-    :crash(victim) if @studio.is_up(victim) => :crash(victim)
-    :crash(_) => :crash(try @rng.choice(@studio.machines_up()))
+    :crash(victim) if @session.studio.is_up(victim) => :crash(victim)
+    :crash(_) => :crash(try @rng.choice(@session.studio.machines_up()))
     :kill(node) => {
       @dead_nodes.add(node)
       :crash(:node(node))
     }
     :restart(:node(node)) if @dead_nodes.has(node) => none
     :restart(machine) => :restart(machine)
-    :wake(desk, round) => if @studio.desks[desk].round == round { @wake(desk, round) } else { none }
+    :wake(desk, round) => if @session.studio.desks[desk].round == round {
+      @wake(desk, round)
+    } else {
+      none
+    }
   }
 }
 
@@ -230,7 +194,7 @@ fn Simulator.carry(edit self, id: MessageId) -> Action {
 }
 
 fn Simulator.wake(edit self, desk: Size, round: Size) -> Action? {
-  match @studio.desks[desk].task {
+  match @session.studio.desks[desk].task {
     :down(_) => none
     :idle => :ask(desk)
     :viewed(view) => {
@@ -268,7 +232,7 @@ fn Simulator.plan_faults(edit self, event: Event) {
 fn Simulator.pick_victim(edit self, writer: Size) -> Machine {
   match @rng.below(3) {
     0 => :desk(writer)
-    1 => :desk(@rng.below(@studio.desks.size))
+    1 => :desk(@rng.below(@session.studio.desks.size))
     else => :node(@rng.below(@settings.nodes))
   }
 }

@@ -1,3 +1,5 @@
+import ./pages { Progress }
+
 type Few = Int where 1 <= it <= 5
 type Readers = Int where 0 <= it <= 3
 
@@ -9,6 +11,10 @@ const usual = Settings {
   readers: 2,
   nodes: 5,
   seed: 1,
+}
+
+fn Simulator.step(edit self, action: Action) -> Event? {
+  @session.step(action, (_, _) => {})
 }
 
 fn events_of(settings: Settings) -> List<(Step, Event)> {
@@ -60,7 +66,7 @@ test "without a majority the work stops, and no view breaks a rule" {
 test "the chapter isn't called finished while any desk has yet to see that it is" {
   var simulator = Simulator(usual), has_seen_the_end = List.filled(5, false)
   while simulator.next_action() is some(action) {
-    if simulator.studio.step(action) is some(:returned(glance)) {
+    if simulator.step(action) is some(:returned(glance)) {
       has_seen_the_end[glance.desk] = glance.view.entries.sum(entry => entry.version) == 5 * 6
       expect simulator.is_finished() == has_seen_the_end.all(has_seen => has_seen)
     }
@@ -100,7 +106,7 @@ fn actions_of(settings: Settings) -> List<Action> {
   var simulator = Simulator(settings), actions = List<Action>()
   while simulator.next_action() is some(action) {
     actions.push(action)
-    if simulator.studio.step(action) is some(event) { simulator.plan_faults(event) }
+    if simulator.step(action) is some(event) { simulator.plan_faults(event) }
   }
 
   actions
@@ -191,14 +197,16 @@ test "the summary counts what happened" {
 }
 
 test "a run stops just after the first view that breaks a rule" {
-  // The audit isn't told of this first update, so to the audit, a view that has it is made up.
+  // The first update strikes off a page that nobody has received, so the next view loses it.
   var simulator =
     Simulator(Settings { ..usual, chapter: Chapter { pages: 1, assistants: 1 }, readers: 0 })
+  careless = Progress { inked: 1, handed_on: 1, struck_off: 1 }
   while simulator.next_action() is some(action) {
-    if simulator.studio.step(action) is some(:finished(_)) { break }
+    taken: Action = if action is :publish(desk, _) { :publish(desk, careless) } else { action }
+    if simulator.step(taken) is some(:finished(_)) { break }
   }
 
   var views = 0
-  expect simulator.run((_, event) => if event is :returned(_) { views += 1 }) fails :invented
+  expect simulator.run((_, event) => if event is :returned(_) { views += 1 }) fails :lost_page
   expect views == 1
 }

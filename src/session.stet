@@ -1,0 +1,75 @@
+// A studio at work on a chapter. Whoever chooses the steps, each is reported, counted and audited.
+import ./audit { Audit }
+import ./guarantees
+import ./handover { keeps_to_chores }
+import ./pages { Chapter, Count }
+import ./records { Step }
+import ./studio { Action, Event, Studio }
+
+pub data Summary {
+  is_finished: Bool = false,  // Whether every desk saw the chapter finished.
+  steps: Size = 0,
+  messages: Size = 0,
+  updates: Size = 0,
+  crashes: Size = 0,
+  views: Size = 0,
+  borrowed_views: Size = 0,
+  most_collects: Size = 0,
+}
+
+pub type Session {
+  pub readonly chapter: Chapter,
+  pub readonly studio: Studio,
+  audit: Audit,
+  counts: Summary = Summary {},  // The studio counts the steps and the messages itself.
+}
+  claim keeps_to_chores(@chapter, @studio.past.published)
+
+pub fn Session.new(chapter: Chapter, nodes: Count, readers: Size) -> Session {
+  studio = Studio(nodes, chapter.assistants, readers)
+  audit = Audit(chapter, studio.desks.size)
+  Session { chapter, studio, audit }
+}
+
+// An update has to be one that its assistant's view allows.
+pub spec fn Session.allows(self, action: Action) -> Bool {
+  :publish(desk, progress) = action else return true
+  @studio.desks.get(desk)?.task is some(:viewed(view))
+    and @chapter.allows(view.desks(), desk, progress)
+}
+
+// Passes any event to `report`. It fails with a Violation just after a view that breaks a rule.
+pub fn Session.step<E>(edit self, action: Action, report: fn(Step, Event) fails E) -> Event? {
+  proved require @allows(action)
+
+  actor = @studio.actor(action)
+  event = @studio.step(action)
+  if event is some(happened) {
+    proof if happened is :returned(glance) {
+      guarantees.no_view_loses_a_page(@studio, @chapter, glance)
+    }
+
+    report(@studio.now, happened)
+    @counts.count(happened)
+  }
+
+  @audit.observe(@studio.now, @studio.nodes, actor, event)
+  event
+}
+
+pub fn Session.summary(self, is_finished: Bool) -> Summary {
+  Summary { ..@counts, is_finished, steps: @studio.now, messages: @studio.sent }
+}
+
+fn Summary.count(edit self, event: Event) {
+  match event {
+    :returned(glance) => {
+      @views += 1
+      if glance.source is :borrowed_from(_) { @borrowed_views += 1 }
+      @most_collects = max(@most_collects, glance.collects.size)
+    }
+    :finished(_) => @updates += 1
+    :crashed(_) => @crashes += 1
+    :asked(_) | :published(_) | :restarted(_) => {}
+  }
+}
