@@ -100,6 +100,19 @@ fn name(chapter: Chapter, desk: Size) -> Text {
   if desk < names.size { names[desk] } else { "Assistant {desk + 1}" }
 }
 
+// The desk whose name is printed just like this, if the studio has one.
+pub fn desk_named(settings: Settings, text: Str) -> Size? {
+  assistants = settings.chapter.assistants
+  desk = match text.cut(' ') {
+    ("Reader", some(number)) => assistants + (try u32.of(try number.to_int())) - 1
+    ("Assistant", some(number)) => Int(try u32.of(try number.to_int())) - 1
+    else => try names.find_where(known => known == text)
+  }
+
+  is_in_studio = 0 <= desk < assistants + settings.readers
+  if is_in_studio and name(settings.chapter, desk) == text { desk } else { none }
+}
+
 fn machine_name(chapter: Chapter, machine: Machine) -> Text {
   match machine {
     :node(node) => "Node {node + 1}"

@@ -1,0 +1,101 @@
+import ./pages { Chapter }
+
+const large = Settings {
+  chapter: Chapter { pages: 1, assistants: 9 },
+  readers: 2,
+  nodes: 3,
+  seed: 1,
+}
+
+fn sentence_of(text: Str) -> Sentence { parse(large, text).lines[0].sentence }
+
+test "each sentence is understood" {
+  expect sentence_of("Aki asks") == :ask(0)
+  expect sentence_of("Ben inks") == :start(1, :ink)
+  expect sentence_of("Chie hands on") == :start(2, :hand_on)
+  expect sentence_of("Dai receives") == :start(3, :receive)
+  expect sentence_of("Hana strikes off") == :start(7, :strike_off)
+  expect sentence_of("Assistant 9 tones") == :start(8, :tone)
+  expect sentence_of("Reader 1 crashes") == :crash(:desk(9))
+  expect sentence_of("Reader 2 restarts") == :restart(:desk(10))
+  expect sentence_of("Node 1 crashes") == :crash(:node(0))
+  expect sentence_of("Node 3 restarts") == :restart(:node(2))
+  expect sentence_of("Aki reaches 3 1") == :reach(0, [2, 0])
+  expect sentence_of("Reader 1 sends to 2") == :send(9, [1])
+  expect sentence_of("Aki hears from 1 1") == :hear(0, [0, 0])
+  expect sentence_of("Aki finishes on 2 3") == :finish(0, [1, 2])
+  expect sentence_of("Aki finishes") == :finish(0, none)
+}
+
+test "blank lines, extra spaces and comments are ignored, but every line is counted" {
+  text = "\u{feff}# A day\r\n\r\n  Reader \t 1  asks# now # or later\r\n \nAki asks\r\nBen asks"
+  expect parse(large, text).lines == [
+    Line { number: 3, sentence: :ask(9) },
+    Line { number: 5, sentence: :ask(0) },
+    Line { number: 6, sentence: :ask(1) },
+  ]
+  expect parse(large, "") == Script {}
+}
+
+test "a line that isn't understood is refused" {
+  line = each(
+    "Aki",
+    "Reader",
+    "Reader 1",
+    "Node 1",
+    "Node 1 asks",
+    "Node 1 crashes twice",
+    "Aki sings",
+    "Aki asks 1",
+    "Aki hands",
+    "Aki reaches",
+    "Aki sends to",
+    "Aki sends 1",
+    "Aki hears from",
+    "Aki finishes on",
+    "Aki finishes 1",
+  )
+  expect parse(large, "Aki asks\n\n{line}\nnonsense") fails Refusal {
+    line: 3,
+    reason: "\"{line}\" isn't understood",
+  }
+}
+
+test "a desk has only the name that's printed for it" {
+  name = each(
+    "aki",
+    "Zed",
+    "Assistant 1",
+    "Assistant 8",
+    "Assistant 10",
+    "Assistant 0",
+    "Reader 0",
+    "Reader 3",
+    "Reader -1",
+    "Reader 01",
+    "Reader +1",
+    "Reader x",
+    "Reader 9223372036854775807",
+    "Assistant -9223372036854775808",
+    "Reader 99999999999999999999",
+  )
+  expect parse(large, "{name} asks") fails Refusal {
+    line: 1,
+    reason: "the studio has no desk called {name}",
+  }
+}
+
+test "a small studio lacks the later assistants, though it has readers in their places" {
+  small = Settings { ..large, chapter: Chapter { pages: 1, assistants: 1 }, readers: 20 }
+  expect parse(small, "{each("Ben", "Assistant 9")} asks") fails Refusal { line: 1, .. }
+}
+
+test "a node that the studio lacks is refused" {
+  node = each("0", "4", "-1", "02", "+2", "x", "1,2", "99999999999999999999")
+  line = each("Node {node} crashes", "Aki reaches 1 {node}", "Aki finishes on {node}")
+  expect parse(large, line) fails Refusal { line: 1, reason: "the studio has no node {node}" }
+}
+
+test "any text is read or refused" (text: Text) {
+  _ = parse(large, text) catch refusal { expect 1 <= refusal.line <= text.lines().size }
+}
