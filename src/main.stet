@@ -59,5 +59,5 @@ fn main() -> u8 {
   }
 
   Console.print(report.closing(summary))
-  if summary.is_finished { 0 } else { 3 }
+  if summary.ending is :no_majority { 3 } else { 0 }
 }

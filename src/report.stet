@@ -36,10 +36,10 @@ pub fn describe(chapter: Chapter, step: Step, event: Event) -> Text? {
 }
 
 pub fn closing(summary: Summary) -> Text {
-  ending = if summary.is_finished {
-    "The chapter is finished."
-  } else {
-    "Work has stopped, because no majority of the nodes is left."
+  ending = match summary.ending {
+    :finished => "The chapter is finished."
+    :no_majority => "Work has stopped, because no majority of the nodes is left."
+    :script_over => "The script is over."
   }
 
   [
@@ -95,7 +95,7 @@ fn pile_text(stage: Stage, pile: Pages) -> Text? {
   if first == last { "{stage.label} {first}" } else { "{stage.label} {first}-{last}" }
 }
 
-fn name(chapter: Chapter, desk: Size) -> Text {
+pub fn name(chapter: Chapter, desk: Size) -> Text {
   if desk >= chapter.assistants { return "Reader {desk - chapter.assistants + 1}" }
   if desk < names.size { names[desk] } else { "Assistant {desk + 1}" }
 }
@@ -113,7 +113,7 @@ pub fn desk_named(settings: Settings, text: Str) -> Size? {
   if is_in_studio and name(settings.chapter, desk) == text { desk } else { none }
 }
 
-fn machine_name(chapter: Chapter, machine: Machine) -> Text {
+pub fn machine_name(chapter: Chapter, machine: Machine) -> Text {
   match machine {
     :node(node) => "Node {node + 1}"
     :desk(desk) => "{name(chapter, desk)}'s desk"

@@ -48,6 +48,7 @@ test "the heading and the summary put each number in its place" {
   expect heading(Settings { chapter, readers: 3, nodes: 4, seed: -5 })
     == "12 pages, 2 assistants, 3 readers, 4 nodes, seed -5"
   summary = Summary {
+    ending: :no_majority,
     steps: 1,
     messages: 2,
     updates: 3,

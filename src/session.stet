@@ -6,8 +6,13 @@ import ./pages { Chapter, Count }
 import ./records { Step }
 import ./studio { Action, Event, Studio }
 
+pub type Ending =
+  | finished  // Every desk saw the chapter finished.
+  | no_majority
+  | script_over
+
 pub data Summary {
-  is_finished: Bool = false,  // Whether every desk saw the chapter finished.
+  ending: Ending,
   steps: Size = 0,
   messages: Size = 0,
   updates: Size = 0,
@@ -21,7 +26,7 @@ pub type Session {
   pub readonly chapter: Chapter,
   pub readonly studio: Studio,
   audit: Audit,
-  counts: Summary = Summary {},  // The studio counts the steps and the messages itself.
+  counts: Summary = Summary { ending: :script_over },  // `summary` fills in the rest.
 }
   claim keeps_to_chores(@chapter, @studio.past.published)
 
@@ -57,8 +62,8 @@ pub fn Session.step<E>(edit self, action: Action, report: fn(Step, Event) fails 
   event
 }
 
-pub fn Session.summary(self, is_finished: Bool) -> Summary {
-  Summary { ..@counts, is_finished, steps: @studio.now, messages: @studio.sent }
+pub fn Session.summary(self, ending: Ending) -> Summary {
+  Summary { ..@counts, ending, steps: @studio.now, messages: @studio.sent }
 }
 
 fn Summary.count(edit self, event: Event) {

@@ -87,7 +87,7 @@ fn Simulator.run<E>(edit self, report: fn(Step, Event) fails E) -> Summary {
 
   is_finished = @is_finished()
   if not is_finished and @has_majority() { panic("the work stopped with a majority alive") }
-  @session.summary(is_finished)
+  @session.summary(if is_finished { :finished } else { :no_majority })
 }
 
 fn Simulator.new(settings: Settings) -> Simulator {

@@ -46,7 +46,7 @@ test "every desk sees the chapter finished, and no view breaks a rule" (
     }
   })
 
-  expect summary.is_finished and has_seen_the_end.all(has_seen => has_seen)
+  expect summary.ending is :finished and has_seen_the_end.all(has_seen => has_seen)
   expect summary.updates == 5 * pages
   expect summary.most_collects <= assistants + 2
 }
@@ -54,13 +54,15 @@ test "every desk sees the chapter finished, and no view breaks a rule" (
 test "a run ends at the highest rate of each fault" {
   faults = each(Faults { loss: 99 }, Faults { repeats: 99 }, Faults { crashes: 100 })
   chapter = Chapter { pages: 1, assistants: 1 }
-  expect run(Settings { chapter, readers: 0, nodes: 1, seed: 1, faults }, (_, _) => {}).is_finished
+  expect run(Settings { chapter, readers: 0, nodes: 1, seed: 1, faults }, (_, _) => {}).ending
+    is :finished
 }
 
 test "without a majority the work stops, and no view breaks a rule" {
   (nodes, dead_nodes) = each((1, 1), (4, 2), (5, 3), (5, 5))
   faults = Faults { loss: 5, crashes: 20, dead_nodes }
-  expect not run(Settings { ..usual, nodes, faults, seed: each(1..=5) }, (_, _) => {}).is_finished
+  expect run(Settings { ..usual, nodes, faults, seed: each(1..=5) }, (_, _) => {}).ending
+    is :no_majority
 }
 
 test "the chapter isn't called finished while any desk has yet to see that it is" {
@@ -185,7 +187,7 @@ test "the summary counts what happened" {
   (events, actions) = (events_of(settings).map(((_, event)) => event), actions_of(settings))
   glances = events.filter_map(event => if event is :returned(glance) { glance } else { none })
   expect run(settings, (_, _) => {}) == Summary {
-    is_finished: true,
+    ending: :finished,
     steps: actions.size,
     messages: actions.count(action => action is :deliver(_) | :lose(_)),
     updates: events.count(event => event is :finished(_)),

@@ -1,0 +1,140 @@
+import ./pages { Chapter }
+
+const small = Settings {
+  chapter: Chapter { pages: 2, assistants: 2 },
+  readers: 1,
+  nodes: 3,
+  seed: 1,
+}
+
+// The scripts here have "; " between their lines.
+fn script_of(text: Str) -> Script { script.parse(small, text.replace("; ", "\n")) }
+
+fn summary_of(text: Str) -> Summary {
+  run(small, script_of(text), (_, _) => {})
+}
+
+fn events_of(text: Str) -> List<(Step, Event)> {
+  var events = List<(Step, Event)>()
+  _ = run(small, script_of(text), (step, event) => events.push((step, event)))
+  events
+}
+
+const viewed = "Aki asks; Aki finishes"
+
+test "nothing happens unless a line says so" {
+  expect summary_of("") == Summary { ending: :script_over }
+  expect summary_of("Aki asks") == Summary { ending: :script_over, steps: 1, messages: 3 }
+}
+
+test "a line that can't happen says why, and none of it happens" {
+  (before, line, reason) = each(
+    ("Aki asks", "Aki asks", "Aki is still waiting for the nodes"),
+    ("Aki crashes", "Aki asks", "Aki's desk is down"),
+    ("", "Aki inks", "Aki needs a fresh view before starting an update"),
+    ("{viewed}; Aki asks", "Aki inks", "Aki is still waiting for the nodes"),
+    ("{viewed}; Aki inks", "Aki hands on", "Aki is still waiting for the nodes"),
+    (
+      "{viewed}; Aki inks; Aki finishes",
+      "Aki hands on",
+      "Aki needs a fresh view before starting an update",
+    ),
+    ("{viewed}; Aki crashes", "Aki inks", "Aki's desk is down"),
+    (
+      "{viewed}; Aki crashes; Aki restarts",
+      "Aki inks",
+      "Aki needs a fresh view before starting an update",
+    ),
+    (
+      "{viewed}; Aki inks; Aki finishes; {viewed}",
+      "Aki inks",
+      "Aki's view shows no page that's penciled and ready to ink",
+    ),
+    (viewed, "Aki hands on", "Aki's view shows no page that's inked and ready to hand on"),
+    (viewed, "Aki receives", "Aki's view shows no page that's handed on and ready to receive"),
+    (
+      viewed,
+      "Aki strikes off",
+      "Aki's view shows no page that its toner has received, ready to strike off",
+    ),
+    (viewed, "Aki tones", "Aki's view shows no page that's received and ready to tone"),
+    (
+      "Reader 1 asks; Reader 1 finishes",
+      "Reader 1 inks",
+      "Reader 1 isn't an assistant, and has no chores",
+    ),
+    ("Node 2 crashes", "Node 2 crashes", "Node 2 is down"),
+    ("Aki crashes", "Aki crashes", "Aki's desk is down"),
+    ("", "Node 2 restarts", "Node 2 isn't down"),
+    ("", "Aki restarts", "Aki's desk isn't down"),
+    (viewed, "Aki reaches 3", "Aki isn't waiting for the nodes"),
+    (viewed, "Aki finishes", "Aki isn't waiting for the nodes"),
+    ("Aki asks; Aki crashes", "Aki sends to 1", "Aki's desk is down"),
+    ("Aki asks; Aki crashes", "Aki finishes", "Aki's desk is down"),
+    ("Aki asks; Node 3 crashes", "Aki reaches 1 2 3", "Node 3 is down"),
+    ("Aki asks; Node 3 crashes", "Aki sends to 1 3", "Node 3 is down"),
+    ("Aki asks", "Aki reaches 1 2 1", "Node 1 can get Aki's request only once"),
+    ("Aki asks; Aki sends to 2", "Aki reaches 1 2", "Node 2 can get Aki's request only once"),
+    ("Aki asks; Aki reaches 2", "Aki sends to 1 2", "Node 2 can get Aki's request only once"),
+    ("Aki asks; Aki reaches 1", "Aki hears from 1", "Node 1 has no reply left for Aki to hear"),
+    ("Aki asks; Aki sends to 1", "Aki hears from 1 2", "Node 2 has no reply left for Aki to hear"),
+    ("Aki asks; Aki sends to 1", "Aki hears from 1 1", "Node 1 has no reply left for Aki to hear"),
+    ("Aki asks; Aki sends to 1", "Ben hears from 1", "Node 1 has no reply left for Ben to hear"),
+  )
+  var director = Director { session: Session(small.chapter, small.nodes, small.readers), line: 7 }
+  for earlier in script_of(before).lines {
+    director.follow(earlier.sentence, (_, _) => {})
+  }
+
+  steps = director.session.studio.now
+  expect director.follow(script_of(line).lines[0].sentence, (_, _) => {}) fails Refusal {
+    line: 7,
+    reason,
+  }
+
+  expect director.session.studio.now == steps
+}
+
+test "a node that's listed after the majority gets the old request, and may then get the new one" {
+  summary = summary_of("Aki asks; Aki reaches 1 2 3; Aki reaches 3 1; Aki reaches 1 2")
+  expect (summary.views, summary.steps) == (1, 15)
+}
+
+test "a request waits for a node that's down" {
+  expect summary_of("Node 1 crashes; Aki asks; Node 1 restarts; Aki finishes on 1 2").views == 1
+}
+
+test "an update that's resumed after a crash is a new request" {
+  resumed = "{viewed}; Aki inks; Aki sends to 1 2; Aki crashes; Aki restarts"
+  expect summary_of("{resumed}; Aki hears from 1 2").updates == 0
+  expect summary_of("{resumed}; Aki reaches 1 2").updates == 1
+}
+
+test "held replies are heard oldest first, and reaching a node leaves them held" {
+  held =
+    "{viewed}; Aki inks; Aki sends to 1; Aki crashes; Aki restarts; Aki sends to 1; Aki reaches 2"
+  expect summary_of("{held}; Aki hears from 1").updates == 0
+  expect summary_of("{held}; Aki hears from 1 1").updates == 1
+  expect summary_of("Aki asks; Aki sends to 1; Aki finishes on 2 3 1; Aki hears from 1").steps == 15
+}
+
+test "a held reply arrives whoever has crashed since" {
+  sent = "{viewed}; Aki inks; Aki sends to 1 2"
+  expect summary_of("{sent}; Node 1 crashes; Aki hears from 1 2").updates == 1
+
+  summary = summary_of("{sent}; Aki crashes; Aki hears from 1 2")
+  expect (summary.updates, summary.steps) == (0, 19)
+}
+
+test "a desk finishes on the first nodes that it can, afresh for each request" {
+  start = "Aki asks; Aki sends to 3"
+  expect events_of("{start}; Aki finishes on 3 3 2 1")
+    == events_of("{start}; Aki reaches 2 1; Aki reaches 3 2; Aki reaches 3 2")
+  expect events_of("{start}; Aki finishes on 3 3 2 1; Aki hears from 3").size == 2
+}
+
+test "a desk that runs out of nodes stays waiting" {
+  stuck = "Node 1 crashes; Aki asks; Aki finishes on 1 2; Aki finishes on 2 1"
+  expect (summary_of(stuck).views, summary_of(stuck).steps) == (0, 4)
+  expect summary_of("{stuck}; Aki finishes").views == 1
+}
