@@ -1,9 +1,14 @@
 // Simulates a manga studio's desks and storage nodes, and prints each view with its justification.
 import cli
 import io
+import ./audit { Violation }
+import ./director
 import ./pages { Chapter, Count }
+import ./records { Step }
 import ./report
+import ./script { Refusal, Script }
 import ./simulator { Faults, MessagePercent, Percent, Settings }
+import ./studio { Event }
 
 // Simulates a manga studio, and prints each view of its desks with the reason to trust it.
 data Options {
@@ -16,8 +21,11 @@ data Options {
   repeats: MessagePercent = 5,  // percent of messages that arrive twice
   crashes: Percent = 20,        // percent of updates that set off a crash of a node or a desk
   dead_nodes: u32 = 0,          // nodes that fail for good
+  script: cli.File?,            // follow the schedule in this file
   quiet: Bool,                  // print only the heading and the summary
-} where dead_nodes <= nodes, "--dead-nodes is more than --nodes"
+}
+  where dead_nodes <= nodes, "--dead-nodes is more than --nodes",
+    script is none or dead_nodes == 0, "--dead-nodes can't be used with --script"
 
 Options is cli.Cli
 
@@ -28,6 +36,22 @@ fn Options.settings(self) -> Settings {
     nodes: @nodes,
     seed: @seed,
     faults: Faults { loss: @loss, repeats: @repeats, crashes: @crashes, dead_nodes: @dead_nodes },
+  }
+}
+
+// Bytes that aren't UTF-8 do no harm in a comment, and anywhere else they spoil their line.
+fn read_script(settings: Settings, file: cli.File) -> Script {
+  script.parse(settings, io.read(file.path()).utf8_lossy())
+}
+
+fn refuse(refusal: Refusal) -> u8 {
+  io.print_error("glance: line {refusal.line}: {refusal.reason}")
+  2
+}
+
+fn print_event(options: Options, step: Step, event: Event) {
+  if not options.quiet and report.describe(options.settings().chapter, step, event) is some(text) {
+    Console.print(text)
   }
 }
 
@@ -47,15 +71,26 @@ fn main() -> u8 {
 
   options = cli.read<Options>("glance") catch e { return cli.report(e) }
   settings = options.settings()
-  Console.print(report.heading(settings))
-
-  summary = simulator.run(settings, (step, event) => {
-    if not options.quiet and report.describe(settings.chapter, step, event) is some(text) {
-      Console.print(text)
+  schedule = options.script.map(file => read_script(settings, file)) catch e {
+    return match e {
+      io.Error(unreadable) => io.report(2, "glance: {unreadable}")
+      Refusal(refusal) => refuse(refusal)
     }
-  }) catch violation {
-    io.print_error("glance: the last view breaks a rule: {violation.message}")
-    return 1
+  }
+
+  Console.print(report.heading(settings))
+  summary = (if schedule is some(written) {
+    director.run(settings, written, (step, event) => print_event(options, step, event))
+  } else {
+    simulator.run(settings, (step, event) => print_event(options, step, event))
+  }) catch e {
+    return match e {
+      Refusal(refusal) => refuse(refusal)
+      Violation(violation) => {
+        io.print_error("glance: the last view breaks a rule: {violation.message}")
+        1
+      }
+    }
   }
 
   Console.print(report.closing(summary))

@@ -1,5 +1,5 @@
 // These tests run the real main on a simulated machine.
-import server/scenarios { CommandResult, run_command }
+import server/scenarios { CommandResult, run_command, write_file }
 import ./transcript
 
 const lone_assistant = "--pages 1 --assistants 1 --readers 0 --nodes 1"
@@ -116,5 +116,93 @@ test "a number that's out of range is refused" with scenarios {
   with_tool(() => {
     result = run_command(arguments)
     expect result.exit_code == 2 and result.stdout == "" and result.stderr.starts_with("glance: ")
+  })
+}
+
+fn run_script(options: Str, day: Str) -> CommandResult {
+  write_file("day.txt", "{day}\n")
+  run_command("{options} --script day.txt")
+}
+
+test "a line that can't happen stops the run, and leaves what was printed" with scenarios {
+  day = """
+    Aki asks
+    Aki finishes
+    Aki inks
+    Node 3 crashes
+
+    Aki reaches 1 2 3
+    """
+  printed = """
+    1 page, 1 assistant, 0 readers, 3 nodes, seed 1
+        13  Aki gets the view asked for at step 1
+              Aki at update 0: penciled 1
+              Collected (0) (0).
+              The last two match, so the desks stood this way at step 9.
+        14  Aki starts update 1: inked 1
+        15  Node 3 crashes
+    """
+
+  with_tool(() => {
+    result = run_script("--pages 1 --assistants 1 --readers 0 --nodes 3", day)
+    expect result == CommandResult {
+      exit_code: 2,
+      stdout: "{printed}\n",
+      stderr: "glance: line 6: Node 3 is down\n",
+    }
+  })
+}
+
+test "a script that names a missing desk prints nothing" with scenarios {
+  day = """
+    Aki asks
+    Aki finishes
+    Reader 3 asks
+    """
+
+  with_tool(() => {
+    result = run_script("--pages 6 --assistants 3 --readers 2 --nodes 5", day)
+    expect result == CommandResult {
+      exit_code: 2,
+      stderr: "glance: line 3: the studio has no desk called Reader 3\n",
+    }
+  })
+}
+
+test "a script may end with a desk waiting, and the fault options don't touch it" with scenarios {
+  with_tool(() => {
+    expect run_script("{lone_assistant} --loss 99 --repeats 99", "Aki asks\nAki reaches 1")
+      == CommandResult {
+        stdout: "1 page, 1 assistant, 0 readers, 1 node, seed 1\n"
+          + "The script is over. Every view passed the audit.\n"
+          + "Views: 0. Borrowed: 0. Most collects for one view: 0.\n"
+          + "Updates: 0. Crashes: 0. Messages: 3. Steps: 3.\n",
+      }
+  })
+}
+
+test "a script that can't be read is refused" with scenarios {
+  file = each("missing.txt", ".")
+  with_tool(() => {
+    result = run_command("--script {file}")
+    expect result.exit_code == 2 and result.stdout == "" and result.stderr.starts_with("glance: ")
+  })
+}
+
+test "a script can't have dead nodes" with scenarios {
+  with_tool(() => {
+    expect run_script("--dead-nodes 0", "").exit_code == 0
+    expect run_script("--dead-nodes 1", "") == CommandResult {
+      exit_code: 2,
+      stderr: "glance: --dead-nodes can't be used with --script (see --help)\n",
+    }
+  })
+}
+
+test "only a comment may have bytes that aren't UTF-8" with scenarios {
+  with_tool(() => {
+    write_file("day.txt", concat(["Aki asks # caf", [0xe9], "\nAki asks", [0xe9]]))
+    result = run_command("--script day.txt")
+    expect result.exit_code == 2 and result.stdout == "" and result.stderr.contains("line 2: ")
   })
 }
