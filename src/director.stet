@@ -6,7 +6,7 @@ import ./report as words
 import ./script { Refusal, Script, Sentence }
 import ./session { Session, Summary }
 import ./simulator { Settings }
-import ./studio { Action, Event, Machine, MessageId }
+import ./studio { Action, Event, Machine, MessageId, Studio }
 
 data Route { desk: Size, node: Size }
 
@@ -18,19 +18,29 @@ type Director {
   held: Map<Route, Deque<MessageId>> = Map(),  // The replies that are held back, oldest first.
 }
 
-// Passes each event to `report`. It fails with a Refusal at a line that can't happen, and with a
-// Violation just after a view that breaks a rule.
-pub fn run<E>(settings: Settings, script: Script, report: fn(Step, Event) fails E) -> Summary {
+// Passes each event to `report`, and the studio to `show` when a line says so. It fails with a
+// Refusal at a line that can't happen, and with a Violation just after a view that breaks a rule.
+pub fn run<E>(
+  settings: Settings,
+  script: Script,
+  report: fn(Step, Event) fails E,
+  show: fn(Studio),
+) -> Summary {
   var director = Director { session: Session(settings.chapter, settings.nodes, settings.readers) }
   for line in script.lines {
     director.line = line.number
-    director.follow(line.sentence, report)
+    director.follow(line.sentence, report, show)
   }
 
   director.session.summary(:script_over)
 }
 
-fn Director.follow<E>(edit self, sentence: Sentence, report: fn(Step, Event) fails E) {
+fn Director.follow<E>(
+  edit self,
+  sentence: Sentence,
+  report: fn(Step, Event) fails E,
+  show: fn(Studio),
+) {
   match sentence {
     :ask(desk) => {
       @check_free(desk)
@@ -61,6 +71,7 @@ fn Director.follow<E>(edit self, sentence: Sentence, report: fn(Step, Event) fai
       @check_waiting(desk)
       @finish(desk, nodes else List.filled_by(@session.studio.nodes.size, node => node), report)
     }
+    :show => show(@session.studio)
   }
 }
 

@@ -11,12 +11,12 @@ const small = Settings {
 fn script_of(text: Str) -> Script { script.parse(small, text.replace("; ", "\n")) }
 
 fn summary_of(text: Str) -> Summary {
-  run(small, script_of(text), (_, _) => {})
+  run(small, script_of(text), (_, _) => {}, _ => {})
 }
 
 fn events_of(text: Str) -> List<(Step, Event)> {
   var events = List<(Step, Event)>()
-  _ = run(small, script_of(text), (step, event) => events.push((step, event)))
+  _ = run(small, script_of(text), (step, event) => events.push((step, event)), _ => {})
   events
 }
 
@@ -83,11 +83,11 @@ test "a line that can't happen says why, and none of it happens" {
   )
   var director = Director { session: Session(small.chapter, small.nodes, small.readers), line: 7 }
   for earlier in script_of(before).lines {
-    director.follow(earlier.sentence, (_, _) => {})
+    director.follow(earlier.sentence, (_, _) => {}, _ => {})
   }
 
   steps = director.session.studio.now
-  expect director.follow(script_of(line).lines[0].sentence, (_, _) => {}) fails Refusal {
+  expect director.follow(script_of(line).lines[0].sentence, (_, _) => {}, _ => {}) fails Refusal {
     line: 7,
     reason,
   }

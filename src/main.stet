@@ -80,7 +80,14 @@ fn main() -> u8 {
 
   Console.print(report.heading(settings))
   summary = (if schedule is some(written) {
-    director.run(settings, written, (step, event) => print_event(options, step, event))
+    director.run(
+      settings,
+      written,
+      (step, event) => print_event(options, step, event),
+      studio => {
+        if not options.quiet { Console.print(report.state(settings.chapter, studio)) }
+      },
+    )
   } else {
     simulator.run(settings, (step, event) => print_event(options, step, event))
   }) catch e {

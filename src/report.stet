@@ -1,10 +1,11 @@
 // Puts a run into words.
+import ./desk { Desk }
 import ./pages { Chapter, Pages, Progress, Stage }
-import ./records { Step }
+import ./records { Step, versions }
 import ./scan { Glance }
 import ./session { Summary }
 import ./simulator { Settings }
-import ./studio { Event, Machine }
+import ./studio { Event, Machine, Studio }
 
 const names: List<Text> = ["Aki", "Ben", "Chie", "Dai", "Emi", "Fumi", "Gen", "Hana"]
 const step_width = 6
@@ -31,6 +32,47 @@ pub fn describe(chapter: Chapter, step: Step, event: Event) -> Text? {
     :restarted(machine) => ["{machine_name(chapter, machine)} restarts"]
   }
 
+  at_step(step, lines)
+}
+
+// What `show` prints.
+pub fn state(chapter: Chapter, studio: Studio) -> Text {
+  var lines: List<Text> = ["The studio now"]
+  for at, node in studio.nodes {
+    holds = "{machine_name(chapter, :node(at))} holds {version_list(versions(node.records))}"
+    lines.push(if node.is_up { "{holds}." } else { "{holds}, and is down." })
+  }
+
+  lines.push("A majority holds {version_list(studio.majority_versions())}.")
+  at_step(studio.now, lines + studio.desks.filter_map(desk => desk_state(chapter, desk)))
+}
+
+// Returns none unless the desk is down or waiting.
+fn desk_state(chapter: Chapter, desk: Desk) -> Text? {
+  doing = match desk.task {
+    :idle | :viewed(_) => return none
+    :down(none) => "down"
+    :down(some(record)) => "down, with update {record.entry.version} unfinished"
+    :collecting(_) => "collecting, {heard_from(desk)}"
+    :writing_back(_) => "writing back, {heard_from(desk)}"
+    :writing(record) => "writing update {record.entry.version}, {heard_from(desk)}"
+  }
+
+  "{name(chapter, desk.id)} is {doing}."
+}
+
+fn heard_from(desk: Desk) -> Text {
+  var nodes = List<Text>()
+  for node, has_answered in desk.answered {
+    if has_answered { nodes.push("{node + 1}") }
+  }
+
+  "and has heard from {if nodes.is_empty() { "no node" } else { nodes.join(" ") }}"
+}
+
+fn version_list(updates: [Size]) -> Text { "({updates.map(version => "{version}").join(" ")})" }
+
+fn at_step(step: Step, lines: [Text]) -> Text {
   margin = "{step}".pad_start(step_width)
   "{margin}  {lines.join("\n" + " ".repeat(margin.size + 4))}"
 }
@@ -60,7 +102,7 @@ fn glance_lines(chapter: Chapter, glance: Glance) -> List<Text> {
     lines.push("{name(chapter, assistant)} at update {entry.version}: {list}")
   }
 
-  collects = glance.collects.map(found => "({found.map(version => "{version}").join(" ")})")
+  collects = glance.collects.map(found => version_list(found))
   lines.push("Collected {collects.join(" ")}.")
   lines + justification(chapter, glance)
 }

@@ -15,6 +15,7 @@ pub type Sentence =
   | send(desk: Size, nodes: List<Size>)
   | hear(desk: Size, nodes: List<Size>)
   | finish(desk: Size, nodes: List<Size>?)  // With no list, it may use every node.
+  | show
 
 pub data Line { number: Size, sentence: Sentence }
 pub data Script { lines: List<Line> = [] }
@@ -38,6 +39,7 @@ pub fn parse(settings: Settings, text: Str) -> Script {
 
 fn Parser.sentence(self) -> Sentence {
   match @words {
+    ["show"] => :show
     ["Node", number, "crashes"] => :crash(:node(@node(number)))
     ["Node", number, "restarts"] => :restart(:node(@node(number)))
     ["Node", ..] | [_] => fail @not_understood()

@@ -25,6 +25,7 @@ test "each sentence is understood" {
   expect sentence_of("Aki hears from 1 1") == :hear(0, [0, 0])
   expect sentence_of("Aki finishes on 2 3") == :finish(0, [1, 2])
   expect sentence_of("Aki finishes") == :finish(0, none)
+  expect sentence_of("show") == :show
 }
 
 test "blank lines, extra spaces and comments are ignored, but every line is counted" {

@@ -89,6 +89,17 @@ pub fn Studio.machines_up(self) -> List<Machine> {
   (nodes + desks).filter(machine => @is_up(machine))
 }
 
+// For each assistant, the newest update that a majority of the nodes, up or down, hold or have
+// passed.
+pub fn Studio.majority_versions(self) -> List<Size> {
+  List.filled_by(@nodes[0].records.size, assistant => majority_version(@nodes, assistant))
+}
+
+fn majority_version(nodes: [Node], assistant: Size) -> Size {
+  held = nodes.map(node => node.records[assistant].entry.version).sorted()
+  held[(held.size - 1) / 2]
+}
+
 // The one machine that this action may change. There's none if it only touches the network.
 pub fn Studio.actor(self, action: Action) -> Machine? {
   match action {

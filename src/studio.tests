@@ -1,6 +1,7 @@
 import random
 import ./audit { Audit }
 import ./pages { Chapter }
+import ./samples { records_at }
 
 // The schedules that are written by hand have three nodes, one assistant and two readers.
 const assistant = 0
@@ -177,4 +178,17 @@ test "no view breaks a rule on an unkind schedule" (seed: u32) {
   }
 
   expect views > 0
+}
+
+test "the majority's update is the newest that more than half of the nodes hold or have passed" {
+  cases: List<(List<Size>, Size)> = [
+    ([1], 1),
+    ([0, 1], 0),
+    ([2, 0, 1], 1),
+    ([3, 1, 3, 2], 2),
+    ([0, 4, 0, 4, 9], 4),
+  ]
+  (held, expected) = each(cases)
+  expect majority_version(held.map(version => Node { records: records_at([7, version]) }), 1)
+    == expected
 }
