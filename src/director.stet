@@ -1,5 +1,6 @@
 // Runs a studio on a schedule that the user wrote. Nothing happens unless a line says so, and each
 // line is checked in full before any of it happens.
+import ./audit { Audit }
 import ./pages { Chore, Progress }
 import ./records { Step }
 import ./report as words
@@ -26,13 +27,23 @@ pub fn run<E>(
   report: fn(Step, Event) fails E,
   show: fn(Studio),
 ) -> Summary {
-  var director = Director { session: Session(settings.chapter, settings.nodes, settings.readers) }
+  // The audit is shown each step's actor and event, before the next is taken or the run succeeds.
+  claim before Studio.step { Audit.observe.calls.size == Studio.step.calls.size }
+  claim before Audit.observe(_, _, _, _, event) { last Studio.step returned event }
+  claim before Studio.step(studio, action) { last Studio.actor(studio, action) returned _ }
+  claim before Audit.observe(_, _, _, actor, _) { last Studio.actor returned actor }
+  claim if succeeds {
+    Audit.observe.calls.size == Studio.step.calls.size and Audit.observe never failed
+  }
+
+  var director = Director { session: settings.new_session() }
   for line in script.lines {
     director.line = line.number
     director.follow(line.sentence, report, show)
   }
 
-  director.session.summary(:script_over)
+  if not script.plays { return director.session.summary(:script_over) }
+  simulator.play(settings, take director.session, report)
 }
 
 fn Director.follow<E>(

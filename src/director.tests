@@ -81,7 +81,7 @@ test "a line that can't happen says why, and none of it happens" {
     ("Aki asks; Aki sends to 1", "Aki hears from 1 1", "Node 1 has no reply left for Aki to hear"),
     ("Aki asks; Aki sends to 1", "Ben hears from 1", "Node 1 has no reply left for Ben to hear"),
   )
-  var director = Director { session: Session(small.chapter, small.nodes, small.readers), line: 7 }
+  var director = Director { session: small.new_session(), line: 7 }
   for earlier in script_of(before).lines {
     director.follow(earlier.sentence, (_, _) => {}, _ => {})
   }
@@ -137,4 +137,16 @@ test "a desk that runs out of nodes stays waiting" {
   stuck = "Node 1 crashes; Aki asks; Aki finishes on 1 2; Aki finishes on 2 1"
   expect (summary_of(stuck).views, summary_of(stuck).steps) == (0, 4)
   expect summary_of("{stuck}; Aki finishes").views == 1
+}
+
+test "play restarts whatever is down, and the steps and counts carry on" {
+  start = "{viewed}; Aki inks; Aki sends to 1; Reader 1 asks; Reader 1 sends to 2 3"
+  crashes = "Aki crashes; Ben crashes; Node 1 crashes; Node 2 crashes; Node 3 crashes"
+  (before, events) = (events_of("{start}; {crashes}"), events_of("{start}; {crashes}; play"))
+  expect events[..before.size] == before and events[before.size].0 > before[before.size - 1].0
+  expect events.count(((_, event)) => event is :restarted(_)) == 5
+
+  summary = summary_of("{start}; {crashes}; play")
+  expect (summary.ending, summary.updates, summary.crashes) == (:finished, 10, 5)
+  expect summary.views == events.count(((_, event)) => event is :returned(_))
 }

@@ -1,14 +1,12 @@
 // Simulates a manga studio's desks and storage nodes, and prints each view with its justification.
 import cli
 import io
-import ./audit { Violation }
+import ./audit { Audit, Violation }
 import ./director
 import ./pages { Chapter, Count }
-import ./records { Step }
 import ./report
 import ./script { Refusal, Script }
 import ./simulator { Faults, MessagePercent, Percent, Settings }
-import ./studio { Event }
 
 // Simulates a manga studio, and prints each view of its desks with the reason to trust it.
 data Options {
@@ -39,20 +37,16 @@ fn Options.settings(self) -> Settings {
   }
 }
 
-// Bytes that aren't UTF-8 do no harm in a comment, and anywhere else they spoil their line.
-fn read_script(settings: Settings, file: cli.File) -> Script {
-  script.parse(settings, io.read(file.path()).utf8_lossy())
+fn read_script(settings: Settings, file: cli.File?) -> Script {
+  path = file?.path() else return Script { plays: true }
+
+  // Bytes that aren't UTF-8 do no harm in a comment, and anywhere else they spoil their line.
+  script.parse(settings, io.read(path).utf8_lossy())
 }
 
 fn refuse(refusal: Refusal) -> u8 {
   io.print_error("glance: line {refusal.line}: {refusal.reason}")
   2
-}
-
-fn print_event(options: Options, step: Step, event: Event) {
-  if not options.quiet and report.describe(options.settings().chapter, step, event) is some(text) {
-    Console.print(text)
-  }
 }
 
 fn main() -> u8 {
@@ -64,14 +58,15 @@ fn main() -> u8 {
     }
   }
 
-  // No option can make a view break a rule, so no test of the command could check these.
-  claim if simulator.run failed _ { result == 1 }
-  claim simulator.run never failed or io.print_error called
-  claim before report.closing(summary) { simulator.run returned summary }
+  // No option or script can make a view break a rule, so no test of the command could check these.
+  claim if Audit.observe failed _ { result == 1 }
+  claim if director.run failed _ { result == 1 or result == 2 }
+  claim director.run never failed or io.print_error called
+  claim before report.closing(summary) { director.run returned summary }
 
   options = cli.read<Options>("glance") catch e { return cli.report(e) }
   settings = options.settings()
-  schedule = options.script.map(file => read_script(settings, file)) catch e {
+  schedule = read_script(settings, options.script) catch e {
     return match e {
       io.Error(unreadable) => io.report(2, "glance: {unreadable}")
       Refusal(refusal) => refuse(refusal)
@@ -79,18 +74,18 @@ fn main() -> u8 {
   }
 
   Console.print(report.heading(settings))
-  summary = (if schedule is some(written) {
-    director.run(
-      settings,
-      written,
-      (step, event) => print_event(options, step, event),
-      studio => {
-        if not options.quiet { Console.print(report.state(settings.chapter, studio)) }
-      },
-    )
-  } else {
-    simulator.run(settings, (step, event) => print_event(options, step, event))
-  }) catch e {
+  summary = director.run(
+    settings,
+    schedule,
+    (step, event) => {
+      if not options.quiet and report.describe(settings.chapter, step, event) is some(text) {
+        Console.print(text)
+      }
+    },
+    studio => {
+      if not options.quiet { Console.print(report.state(settings.chapter, studio)) }
+    },
+  ) catch e {
     return match e {
       Refusal(refusal) => refuse(refusal)
       Violation(violation) => {

@@ -47,7 +47,8 @@ test "a quiet run prints only the heading and the summary" with scenarios {
 
 // What a quiet run should print, if the simulator is given these settings.
 fn quiet_output(settings: Settings) -> Text {
-  "{report.heading(settings)}\n{report.closing(simulator.run(settings, (_, _) => {}))}\n"
+  summary = simulator.play(settings, settings.new_session(), (_, _) => {})
+  "{report.heading(settings)}\n{report.closing(summary)}\n"
 }
 
 test "each option reaches the simulator" with scenarios {
@@ -504,4 +505,30 @@ test "an assistant can only do what their own view allows" with scenarios {
       stderr: "glance: line 16: Aki's view shows no page that its toner has received, ready to strike off\n",
     }
   })
+}
+
+test "play follows the seed and the fault options" with scenarios {
+  day = """
+    # Nothing of my own.
+    play
+    """
+  printed = """
+    6 pages, 3 assistants, 2 readers, 5 nodes, seed 7
+    The chapter is finished. Every view passed the audit.
+    Views: 54. Borrowed: 13. Most collects for one view: 5.
+    Updates: 30. Crashes: 25. Messages: 3578. Steps: 4057.
+    """
+
+  with_tool(() => {
+    result = run_script(
+      "--pages 6 --assistants 3 --readers 2 --nodes 5 --seed 7 --loss 30 --crashes 80 --quiet",
+      day,
+    )
+    expect result == CommandResult { stdout: "{printed}\n" }
+  })
+}
+
+test "play alone gives the same run as no script" with scenarios {
+  options = "--pages 2 --seed {each(1..=3)} --loss 20 --crashes 60"
+  with_tool(() => { expect run_script(options, "play") == run_command(options) })
 }

@@ -18,7 +18,11 @@ pub type Sentence =
   | show
 
 pub data Line { number: Size, sentence: Sentence }
-pub data Script { lines: List<Line> = [] }
+
+pub data Script {
+  lines: List<Line> = [],
+  plays: Bool = false,  // Whether the simulator takes over after the last of those.
+}
 
 // Why a line isn't understood, or can't happen.
 pub data Refusal { line: Size, reason: Text }
@@ -27,14 +31,23 @@ type Parser { settings: Settings, line: Size, words: List<Str> }
 
 // Fails with a Refusal of the first line that's wrong.
 pub fn parse(settings: Settings, text: Str) -> Script {
-  var script = Script {}
+  var lines = List<Line>(), play_line: Size? = none
   for index, line in text.trim_prefix("\u{feff}").lines() {
     parser = Parser { settings, line: index + 1, words: line.cut('#').0.words().list() }
     if parser.words.is_empty() { continue }
-    script.lines.push(Line { number: parser.line, sentence: parser.sentence() })
+    if play_line is some(early) {
+      reason = "play has to be the last sentence, but line {parser.line} comes after it"
+      fail Refusal { line: early, reason }
+    }
+
+    if parser.words is ["play"] {
+      play_line = parser.line
+    } else {
+      lines.push(Line { number: parser.line, sentence: parser.sentence() })
+    }
   }
 
-  script
+  Script { lines, plays: play_line is not none }
 }
 
 fn Parser.sentence(self) -> Sentence {

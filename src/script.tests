@@ -100,3 +100,12 @@ test "a node that the studio lacks is refused" {
 test "any text is read or refused" (text: Text) {
   _ = parse(large, text) catch refusal { expect 1 <= refusal.line <= text.lines().size }
 }
+
+test "play is allowed only as the last sentence" {
+  expect parse(large, "show\nplay\n\n# The end\n")
+    == Script { lines: [Line { number: 1, sentence: :show }], plays: true }
+  expect parse(large, "show\nplay\n\n{each("show", "play", "nonsense")}") fails Refusal {
+    line: 2,
+    reason: "play has to be the last sentence, but line 4 comes after it",
+  }
+}

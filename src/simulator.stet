@@ -1,11 +1,10 @@
 // Runs a studio through one chapter, on a schedule that's drawn from a seed. Assistants do their
 // chores and readers keep looking, each until they see the chapter finished.
 import random
-import ./audit { Audit }
 import ./pages { Chapter, Chore, Count }
 import ./records { Step, View }
 import ./session { Session, Summary }
-import ./studio { Action, Event, Machine, MessageId, Studio }
+import ./studio { Action, Event, Machine, MessageId }
 
 // These times, in simulated ticks, only decide the order of the steps. Readers are further from the
 // nodes than assistants are, so that they often have to borrow.
@@ -39,6 +38,8 @@ pub data Settings {
   faults: Faults = Faults {},
 } where faults.dead_nodes <= nodes
 
+pub fn Settings.new_session(self) -> Session { Session(@chapter, @nodes, @readers) }
+
 type Task =
   | carry(MessageId)
   | deliver(MessageId)
@@ -65,18 +66,14 @@ type Simulator {
 }
   claim @session.chapter == @settings.chapter
 
-// Passes each event to `report`. It fails with a Violation just after a view that breaks a rule.
-pub fn run<E>(settings: Settings, report: fn(Step, Event) fails E) -> Summary {
-  // The audit is shown each step's actor and event, before the next is taken or the run succeeds.
-  claim before Studio.step { Audit.observe.calls.size == Studio.step.calls.size }
-  claim before Audit.observe(_, _, _, _, event) { last Studio.step returned event }
-  claim before Studio.step(studio, action) { last Studio.actor(studio, action) returned _ }
-  claim before Audit.observe(_, _, _, actor, _) { last Studio.actor returned actor }
-  claim if succeeds {
-    Audit.observe.calls.size == Studio.step.calls.size and Audit.observe never failed
-  }
-
-  var simulator = Simulator(settings)
+// Takes over a session at any point, and plays it to the end. Passes each event to `report`, and
+// fails with a Violation just after a view that breaks a rule.
+pub fn play<E>(
+  settings: Settings,
+  take session: Session,
+  report: fn(Step, Event) fails E,
+) -> Summary {
+  var simulator = Simulator(settings, session)
   simulator.run(report)
 }
 
@@ -90,14 +87,19 @@ fn Simulator.run<E>(edit self, report: fn(Step, Event) fails E) -> Summary {
   @session.summary(if is_finished { :finished } else { :no_majority })
 }
 
-fn Simulator.new(settings: Settings) -> Simulator {
-  session = Session(settings.chapter, settings.nodes, settings.readers)
+fn Simulator.new(settings: Settings, take session: Session) -> Simulator {
+  require session.chapter == settings.chapter
+
   timed_rounds = List.filled<Size?>(session.studio.desks.size, none)
   var rng = random.new(settings.seed)
   updates = settings.chapter.pages * Chore.all.size
   fatal_updates = List.filled_by(settings.faults.dead_nodes, _ => 1 + rng.below(updates))
   var simulator = Simulator { settings, session, rng, timed_rounds, fatal_updates }
   for desk in 0..simulator.session.studio.desks.size { simulator.time_new_round(desk) }
+  for machine in simulator.session.studio.machines() {
+    if not simulator.session.studio.is_up(machine) { simulator.plan_restart(machine) }
+  }
+
   simulator
 }
 
@@ -137,12 +139,8 @@ fn Simulator.is_assistant(self, desk: Size) -> Bool { desk < @settings.chapter.a
 
 fn Simulator.time_new_messages(edit self) {
   for id in @timed_messages..@session.studio.sent {
-    var longest = if @is_assistant(@session.studio.in_flight[id].desk) {
-      assistant_delay
-    } else {
-      reader_delay
-    }
-
+    message = @session.studio.in_flight.get(id) else continue  // A script has delivered it.
+    var longest = if @is_assistant(message.desk) { assistant_delay } else { reader_delay }
     if @happens(straggler_percent) { longest *= straggler_factor }
     @schedule(@up_to(longest), :carry(id))
   }
@@ -224,9 +222,13 @@ fn Simulator.plan_faults(edit self, event: Event) {
         @schedule(@up_to(crash_delay), :crash(@pick_victim(record.owner)))
       }
     }
-    :crashed(machine) => @schedule(@up_to(longest_outage), :restart(machine))
+    :crashed(machine) => @plan_restart(machine)
     :asked(_) | :returned(_) | :finished(_) | :restarted(_) => {}
   }
+}
+
+fn Simulator.plan_restart(edit self, machine: Machine) {
+  @schedule(@up_to(longest_outage), :restart(machine))
 }
 
 fn Simulator.pick_victim(edit self, writer: Size) -> Machine {

@@ -13,6 +13,12 @@ const usual = Settings {
   seed: 1,
 }
 
+fn run<E>(settings: Settings, report: fn(Step, Event) fails E) -> Summary {
+  play(settings, settings.new_session(), report)
+}
+
+fn new_simulator(settings: Settings) -> Simulator { Simulator(settings, settings.new_session()) }
+
 fn Simulator.step(edit self, action: Action) -> Event? {
   @session.step(action, (_, _) => {})
 }
@@ -66,7 +72,7 @@ test "without a majority the work stops, and no view breaks a rule" {
 }
 
 test "the chapter isn't called finished while any desk has yet to see that it is" {
-  var simulator = Simulator(usual), has_seen_the_end = List.filled(5, false)
+  var simulator = new_simulator(usual), has_seen_the_end = List.filled(5, false)
   while simulator.next_action() is some(action) {
     if simulator.step(action) is some(:returned(glance)) {
       has_seen_the_end[glance.desk] = glance.view.entries.sum(entry => entry.version) == 5 * 6
@@ -105,7 +111,7 @@ test "a seed repeats its run, and another seed gives another" {
 
 // All that the simulator has the studio do, in order.
 fn actions_of(settings: Settings) -> List<Action> {
-  var simulator = Simulator(settings), actions = List<Action>()
+  var simulator = new_simulator(settings), actions = List<Action>()
   while simulator.next_action() is some(action) {
     actions.push(action)
     if simulator.step(action) is some(event) { simulator.plan_faults(event) }
@@ -201,7 +207,7 @@ test "the summary counts what happened" {
 test "a run stops just after the first view that breaks a rule" {
   // The first update strikes off a page that nobody has received, so the next view loses it.
   var simulator =
-    Simulator(Settings { ..usual, chapter: Chapter { pages: 1, assistants: 1 }, readers: 0 })
+    new_simulator(Settings { ..usual, chapter: Chapter { pages: 1, assistants: 1 }, readers: 0 })
   careless = Progress { inked: 1, handed_on: 1, struck_off: 1 }
   while simulator.next_action() is some(action) {
     taken: Action = if action is :publish(desk, _) { :publish(desk, careless) } else { action }
@@ -211,4 +217,19 @@ test "a run stops just after the first view that breaks a rule" {
   var views = 0
   expect simulator.run((_, event) => if event is :returned(_) { views += 1 }) fails :lost_page
   expect views == 1
+}
+
+test "a session that's taken over has each message that's in flight delivered, and no other" {
+  var session = usual.new_session()
+  for action in [Action.ask(0), :deliver(0), :deliver(1), :deliver(5), :crash(:desk(0))] {
+    _ = session.step(action, (_, _) => {})
+  }
+
+  var simulator = Simulator(usual, session), delivered = List<MessageId>()
+  while simulator.next_action() is some(action) {
+    if action is :deliver(id) and id <= 6 { delivered.push(id) }
+    _ = simulator.step(action)
+  }
+
+  expect delivered.sorted() == [2, 3, 4, 6] and simulator.is_finished()
 }

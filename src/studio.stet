@@ -83,11 +83,13 @@ pub fn Studio.is_up(self, machine: Machine) -> Bool {
   }
 }
 
-pub fn Studio.machines_up(self) -> List<Machine> {
+pub fn Studio.machines(self) -> List<Machine> {
   nodes = List.filled_by(@nodes.size, node => Machine.node(node))
   desks = List.filled_by(@desks.size, desk => Machine.desk(desk))
-  (nodes + desks).filter(machine => @is_up(machine))
+  nodes + desks
 }
+
+pub fn Studio.machines_up(self) -> List<Machine> { @machines().filter(machine => @is_up(machine)) }
 
 // For each assistant, the newest update that a majority of the nodes, up or down, hold or have
 // passed.
