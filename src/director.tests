@@ -1,4 +1,7 @@
+import random
 import ./pages { Chapter }
+import ./simulator { Faults }
+import ./transcript
 
 const small = Settings {
   chapter: Chapter { pages: 2, assistants: 2 },
@@ -149,4 +152,82 @@ test "play restarts whatever is down, and the steps and counts carry on" {
   summary = summary_of("{start}; {crashes}; play")
   expect (summary.ending, summary.updates, summary.crashes) == (:finished, 10, 5)
   expect summary.views == events.count(((_, event)) => event is :returned(_))
+}
+
+const chores: List<Text> = ["inks", "hands on", "receives", "strikes off", "tones"]
+
+// A line for this desk, which may well be one that can't happen. A short one takes a single step.
+fn draw_line(edit rng: random.Rng, settings: Settings, name: Str, is_short: Bool) -> Text {
+  count = if is_short { 1 } else { rng.between(1, 3) }
+  nodes = List.filled_by(count, _ => "{rng.between(1, settings.nodes)}").join(" ")
+  match rng.below(100) {
+    0 => "{name} crashes"
+    1 => "Node {rng.between(1, settings.nodes)} crashes"
+    2..=5 => "{name} restarts"
+    6..=10 => "Node {rng.between(1, settings.nodes)} restarts"
+    11..=15 => "{name} asks"
+    16..=45 => "{name} {chores[rng.below(chores.size)]}"
+    46..=55 if not is_short => "{name} reaches {nodes}"
+    56..=65 if not is_short => "{name} finishes on {nodes}"
+    else => if rng.below(2) == 0 { "{name} sends to {nodes}" } else { "{name} hears from {nodes}" }
+  }
+}
+
+// One desk at a time gets a run of lines, so that the others are left in the middle of their work.
+// A line that can't happen is left out, and each of the rest is followed by `show`.
+fn draw_script(edit rng: random.Rng, settings: Settings, is_short: Bool) -> Text {
+  var director = Director { session: settings.new_session() }, text = ""
+  for _ in 0..rng.below(40) {
+    name = director.name(rng.below(director.session.studio.desks.size))
+    for _ in 0..rng.below(150) {
+      line = draw_line(edit rng, settings, name, is_short)
+      (sentence, steps) =
+        (script.parse(settings, line).lines[0].sentence, director.session.studio.now)
+      director.follow(sentence, (_, _) => {}, _ => {}) catch Refusal(_) {
+        expect director.session.studio.now == steps
+        continue
+      }
+
+      expect not is_short or director.session.studio.now == steps + 1
+      text.add("{line}\nshow\n")
+    }
+  }
+
+  text
+}
+
+// The audit fails the run if any view breaks a rule. With short lines, every step is shown.
+test "any script gives true views, and play then finishes the chapter" (seed: u32, is_short: Bool) {
+  var rng = random.new(seed), output = List<Text>()
+  chapter = Chapter { pages: rng.between(1, 4), assistants: rng.between(1, 3) }
+  faults = Faults { loss: rng.below(30), repeats: rng.below(30), crashes: rng.below(101) }
+  settings = Settings { chapter, readers: rng.below(3), nodes: rng.between(1, 4), seed, faults }
+  schedule = script.parse(settings, draw_script(edit rng, settings, is_short) + "play")
+  var shown = List<Text>()
+  summary = run(
+    settings,
+    schedule,
+    (step, event) => if words.describe(chapter, step, event) is some(text) { output.push(text) },
+    now => shown.push(words.state(chapter, now)),
+  )
+
+  expect summary.ending is :finished and summary.updates == 5 * chapter.pages
+  expect transcript.check_views((shown + output).join("\n"), chapter.pages, chapter.assistants)
+    == summary.views
+}
+
+test "a script stops just after the first view that breaks a rule" {
+  var director = Director { session: small.new_session() }, views = 0
+  for line in script_of(viewed).lines {
+    director.follow(line.sentence, (_, _) => {}, _ => {})
+  }
+
+  // No sentence could strike off a page that nobody has received.
+  director.step(:publish(0, Progress { inked: 1, handed_on: 1, struck_off: 1 }), (_, _) => {})
+  for line in script_of("Aki finishes; Ben asks").lines {
+    director.follow(line.sentence, (_, _) => {}, _ => {})
+  }
+
+  expect director.follow(:finish(1, none), (_, _) => { views += 1 }, _ => {}) fails :lost_page
+  expect views == 1
 }

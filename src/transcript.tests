@@ -16,6 +16,7 @@ pub type Transcript {
   views: List<Printed> = [],
   // For each entry that an update has given, the last view that its assistant got before it.
   stored: Map<Text, Printed> = Map(),
+  majorities: Map<Int, List<Int>> = Map(),  // What `show` gave as the majority's, by step.
 }
 
 fn numbers_in(text: Str) -> List<Int> {
@@ -36,6 +37,7 @@ pub fn check_views(output: Str, pages: Size, assistants: Size) -> Size {
   for at, line in lines {
     if line.contains(" starts update ") { transcript.read_update(around(line, "  ").1) }
     if line.contains(" gets the view ") { transcript.read_view(lines[at..]) }
+    if line.ends_with("The studio now") { transcript.read_state(lines[at..]) }
   }
 
   transcript.views.size
@@ -44,6 +46,18 @@ pub fn check_views(output: Str, pages: Size, assistants: Size) -> Size {
 fn Transcript.read_update(edit self, line: Str) {
   (name, update) = around(line, " starts ")
   @stored["{name} at {update}"] = @views.last_where(view => view.desk == name) else panic("no view")
+}
+
+fn Transcript.read_state(edit self, lines: [Str]) {
+  end = lines.find_where(line => line.starts_with("A majority holds")) else panic("no majority")
+  nodes = lines[1..end].map(line => numbers_in(around(line, " holds ").1))
+  majority = numbers_in(lines[end])
+  for assistant, version in majority {
+    expect 2 * nodes.count(held => held[assistant] >= version) > nodes.size
+    expect 2 * nodes.count(held => held[assistant] > version) <= nodes.size
+  }
+
+  @majorities[numbers_in(lines[0])[0]] = majority
 }
 
 fn Transcript.read_view(edit self, lines: [Str]) {
@@ -62,6 +76,7 @@ fn Transcript.read_view(edit self, lines: [Str]) {
 
   expect view.entries.all(entry => version_in(entry) == 0 or @stored.has(entry))
   @check_pages(view)
+  @check_instant(view)
   if reason_size == 1 { check_match(view) } else { @check_loan(view) }
   @views.push(view)
 }
@@ -81,6 +96,14 @@ fn Transcript.check_pages(self, view: Printed) {
   for listed in stages {
     expect listed.sorted().join(", ") is "penciled" | "inked" | "handed on" | "handed on, received"
       | "handed on, toned" | "received" | "toned"
+  }
+}
+
+// If the studio was shown at the step when the desks stood this way, the view is the majority's.
+fn Transcript.check_instant(self, view: Printed) {
+  instant = numbers_in(around(view.reason, " stood this way ").1)[0]
+  if @majorities.get(instant) is some(majority) {
+    expect view.entries.map(entry => version_in(entry)) == majority
   }
 }
 

@@ -32,3 +32,20 @@ timeout 60 "$PROGRAM" --quiet --readers 20000 > readers || echo 'It failed or ti
 expect_text readers 'Updates: 30.'
 timeout 60 "$PROGRAM" --quiet --nodes 20001 > nodes || echo 'It failed or timed out.' > nodes
 expect_text nodes 'Updates: 30.'
+
+# A long script, in which the first assistant inks 50,000 pages, and the simulator does the rest.
+awk 'BEGIN {
+  for (page = 0; page < 50000; page++) print "Aki asks\nAki finishes\nAki inks\nAki finishes\nshow"
+  print "play"
+}' > day.txt
+timeout 60 "$PROGRAM" --quiet --pages 50000 --assistants 1 --script day.txt > day \
+  || echo 'It failed or timed out.' > day
+expect_text day 'Updates: 250000.'
+
+# A script for very many nodes takes seconds too.
+printf 'Aki asks\nAki finishes\nAki inks\nAki finishes\nshow\n' > wide.txt
+timeout 60 "$PROGRAM" --nodes 200001 --script wide.txt > wide \
+  || echo 'It failed or timed out.' > wide
+expect_text wide 'Node 100001 holds (1 0 0).'
+expect_text wide 'Node 100002 holds (0 0 0).'
+expect_text wide 'A majority holds (1 0 0).'
