@@ -1,7 +1,7 @@
 // Runs a studio on a schedule that the user wrote. Nothing happens unless a line says so, and each
 // line is checked in full before any of it happens.
-import ./audit { Audit }
-import ./pages { Chore, Progress }
+import ./audit { Audit, Violation }
+import ./pages { Chapter, Chore, Progress }
 import ./records { Step }
 import ./report as words
 import ./script { Refusal, Script, Sentence }
@@ -24,7 +24,7 @@ type Director {
 pub fn run<E>(
   settings: Settings,
   script: Script,
-  report: fn(Step, Event) fails E,
+  report: fn(Chapter, Step, Event) fails E,
   show: fn(Studio),
 ) -> Summary {
   // The audit is shown each step's actor and event, before the next is taken or the run succeeds.
@@ -32,9 +32,8 @@ pub fn run<E>(
   claim before Audit.observe(_, _, _, _, event) { last Studio.step returned event }
   claim before Studio.step(studio, action) { last Studio.actor(studio, action) returned _ }
   claim before Audit.observe(_, _, _, actor, _) { last Studio.actor returned actor }
-  claim if succeeds {
-    Audit.observe.calls.size == Studio.step.calls.size and Audit.observe never failed
-  }
+  claim if succeeds { has_passed_every_step() }
+  claim if Audit.observe failed _ { fails Violation }
 
   var director = Director { session: settings.new_session() }
   for line in script.lines {
@@ -46,12 +45,21 @@ pub fn run<E>(
   simulator.play(settings, take director.session, report)
 }
 
+spec fn has_passed_every_step() -> Bool {
+  Audit.observe.calls.size == Studio.step.calls.size and Audit.observe never failed
+}
+
 fn Director.follow<E>(
   edit self,
   sentence: Sentence,
-  report: fn(Step, Event) fails E,
+  report: fn(Chapter, Step, Event) fails E,
   show: fn(Studio),
 ) {
+  // None of a line that's refused happens.
+  claim Director.refusal never called or Studio.step never called
+  claim if succeeds { has_passed_every_step() }
+  claim if Audit.observe failed _ { fails Violation }
+
   match sentence {
     :ask(desk) => {
       @check_free(desk)
@@ -86,7 +94,15 @@ fn Director.follow<E>(
   }
 }
 
-fn Director.finish<E>(edit self, desk: Size, nodes: [Size], report: fn(Step, Event) fails E) {
+fn Director.finish<E>(
+  edit self,
+  desk: Size,
+  nodes: [Size],
+  report: fn(Chapter, Step, Event) fails E,
+) {
+  claim if succeeds { has_passed_every_step() }
+  claim if Audit.observe failed _ { fails Violation }
+
   // A node that's passed over stays out of reach until the desk has a new request.
   var at = 0
   while at < nodes.size and @is_waiting(desk) {
@@ -99,19 +115,23 @@ fn Director.finish<E>(edit self, desk: Size, nodes: [Size], report: fn(Step, Eve
   }
 }
 
-fn Director.reach<E>(edit self, request: MessageId, report: fn(Step, Event) fails E) {
+fn Director.reach<E>(edit self, request: MessageId, report: fn(Chapter, Step, Event) fails E) {
   reply = @send(request, report)
   @step(:deliver(reply), report)
 }
 
 // Takes a request to its node, which has to be up, and returns the reply.
-fn Director.send<E>(edit self, request: MessageId, report: fn(Step, Event) fails E) -> MessageId {
+fn Director.send<E>(
+  edit self,
+  request: MessageId,
+  report: fn(Chapter, Step, Event) fails E,
+) -> MessageId {
   reply = @session.studio.sent
   @step(:deliver(request), report)
   reply
 }
 
-fn Director.step<E>(edit self, action: Action, report: fn(Step, Event) fails E) {
+fn Director.step<E>(edit self, action: Action, report: fn(Chapter, Step, Event) fails E) {
   proved require @session.allows(action)
 
   first_new = @session.studio.sent
@@ -162,6 +182,8 @@ table ready_for(chore: Chore) -> Str {
 
 // The desk's current request to each of these nodes.
 fn Director.requests_to(self, desk: Size, nodes: [Size]) -> List<MessageId> {
+  claim if succeeds { Director.refusal never called }
+
   @check_waiting(desk)
   var requests = Set<MessageId>()
   for node in nodes {
@@ -177,6 +199,8 @@ fn Director.requests_to(self, desk: Size, nodes: [Size]) -> List<MessageId> {
 }
 
 fn Director.check_held(self, desk: Size, nodes: [Size]) {
+  claim if succeeds { Director.refusal never called }
+
   var wanted = Map<Size, Int>()
   for node in nodes {
     wanted.increment(node)

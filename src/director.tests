@@ -14,12 +14,12 @@ const small = Settings {
 fn script_of(text: Str) -> Script { script.parse(small, text.replace("; ", "\n")) }
 
 fn summary_of(text: Str) -> Summary {
-  run(small, script_of(text), (_, _) => {}, _ => {})
+  run(small, script_of(text), (_, _, _) => {}, _ => {})
 }
 
 fn events_of(text: Str) -> List<(Step, Event)> {
   var events = List<(Step, Event)>()
-  _ = run(small, script_of(text), (step, event) => events.push((step, event)), _ => {})
+  _ = run(small, script_of(text), (_, step, event) => events.push((step, event)), _ => {})
   events
 }
 
@@ -86,14 +86,15 @@ test "a line that can't happen says why, and none of it happens" {
   )
   var director = Director { session: small.new_session(), line: 7 }
   for earlier in script_of(before).lines {
-    director.follow(earlier.sentence, (_, _) => {}, _ => {})
+    director.follow(earlier.sentence, (_, _, _) => {}, _ => {})
   }
 
   steps = director.session.studio.now
-  expect director.follow(script_of(line).lines[0].sentence, (_, _) => {}, _ => {}) fails Refusal {
-    line: 7,
-    reason,
-  }
+  expect director.follow(
+    script_of(line).lines[0].sentence,
+    (_, _, _) => {},
+    _ => {},
+  ) fails Refusal { line: 7, reason }
 
   expect director.session.studio.now == steps
 }
@@ -183,7 +184,7 @@ fn draw_script(edit rng: random.Rng, settings: Settings, is_short: Bool) -> Text
       line = draw_line(edit rng, settings, name, is_short)
       (sentence, steps) =
         (script.parse(settings, line).lines[0].sentence, director.session.studio.now)
-      director.follow(sentence, (_, _) => {}, _ => {}) catch Refusal(_) {
+      director.follow(sentence, (_, _, _) => {}, _ => {}) catch Refusal(_) {
         expect director.session.studio.now == steps
         continue
       }
@@ -207,7 +208,7 @@ test "any script gives true views, and play then finishes the chapter" (seed: u3
   summary = run(
     settings,
     schedule,
-    (step, event) => if words.describe(chapter, step, event) is some(text) { output.push(text) },
+    (_, step, event) => if words.describe(chapter, step, event) is some(text) { output.push(text) },
     now => shown.push(words.state(chapter, now)),
   )
 
@@ -219,15 +220,15 @@ test "any script gives true views, and play then finishes the chapter" (seed: u3
 test "a script stops just after the first view that breaks a rule" {
   var director = Director { session: small.new_session() }, views = 0
   for line in script_of(viewed).lines {
-    director.follow(line.sentence, (_, _) => {}, _ => {})
+    director.follow(line.sentence, (_, _, _) => {}, _ => {})
   }
 
   // No sentence could strike off a page that nobody has received.
-  director.step(:publish(0, Progress { inked: 1, handed_on: 1, struck_off: 1 }), (_, _) => {})
+  director.step(:publish(0, Progress { inked: 1, handed_on: 1, struck_off: 1 }), (_, _, _) => {})
   for line in script_of("Aki finishes; Ben asks").lines {
-    director.follow(line.sentence, (_, _) => {}, _ => {})
+    director.follow(line.sentence, (_, _, _) => {}, _ => {})
   }
 
-  expect director.follow(:finish(1, none), (_, _) => { views += 1 }, _ => {}) fails :lost_page
+  expect director.follow(:finish(1, none), (_, _, _) => { views += 1 }, _ => {}) fails :lost_page
   expect views == 1
 }

@@ -26,6 +26,35 @@ pub proof fn a_view_is_instantaneous(studio: Studio, glance: Glance) {
   }
 }
 
+// `then` is the same studio, as it was at the step when the desks "stood this way".
+pub proof fn a_view_is_what_show_gave(
+  studio: Studio,
+  glance: Glance,
+  then: Studio,
+  shown: List<Size>,
+) {
+  require studio.glances.has(glance)
+  require studio.past.extends(then.past), then.now == glance.view.instant
+  require shown == then.majority_versions()
+  claim glance.view.entries.map(entry => entry.version) == shown
+
+  a_view_is_instantaneous(studio, glance)
+  prove shown.size == glance.view.entries.size
+  prove every assistant, entry in glance.view.entries { entry.version == shown[assistant] } by {
+    has_what_was_made(studio, glance, then.now, assistant, shown[assistant])
+    if entry.version > shown[assistant] {
+      made_stays_made(
+        studio.past,
+        then.now,
+        then.now,
+        assistant,
+        entry.version,
+        shown[assistant] + 1,
+      )
+    }
+  }
+}
+
 pub proof fn any_two_views_are_ordered(studio: Studio, a: Glance, b: Glance) {
   require studio.glances.has(a), studio.glances.has(b)
   claim is_at_least_as_new(a.view, b.view) or is_at_least_as_new(b.view, a.view)

@@ -77,8 +77,8 @@ fn main() -> u8 {
   summary = director.run(
     settings,
     schedule,
-    (step, event) => {
-      if not options.quiet and report.describe(settings.chapter, step, event) is some(text) {
+    (chapter, step, event) => {
+      if not options.quiet and report.describe(chapter, step, event) is some(text) {
         Console.print(text)
       }
     },

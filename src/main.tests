@@ -47,7 +47,7 @@ test "a quiet run prints only the heading and the summary" with scenarios {
 
 // What a quiet run should print, if the simulator is given these settings.
 fn quiet_output(settings: Settings) -> Text {
-  summary = simulator.play(settings, settings.new_session(), (_, _) => {})
+  summary = simulator.play(settings, settings.new_session(), (_, _, _) => {})
   "{report.heading(settings)}\n{report.closing(summary)}\n"
 }
 

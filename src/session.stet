@@ -43,8 +43,13 @@ pub spec fn Session.allows(self, action: Action) -> Bool {
     and @chapter.allows(view.desks(), desk, progress)
 }
 
-// Passes any event to `report`. It fails with a Violation just after a view that breaks a rule.
-pub fn Session.step<E>(edit self, action: Action, report: fn(Step, Event) fails E) -> Event? {
+// Passes any event to `report`, with the chapter whose pages its view is proved to list. It fails
+// with a Violation just after a view that breaks a rule.
+pub fn Session.step<E>(
+  edit self,
+  action: Action,
+  report: fn(Chapter, Step, Event) fails E,
+) -> Event? {
   proved require @allows(action)
 
   actor = @studio.actor(action)
@@ -54,7 +59,7 @@ pub fn Session.step<E>(edit self, action: Action, report: fn(Step, Event) fails 
       guarantees.no_view_loses_a_page(@studio, @chapter, glance)
     }
 
-    report(@studio.now, happened)
+    report(@chapter, @studio.now, happened)
     @counts.count(happened)
   }
 

@@ -71,13 +71,13 @@ type Simulator {
 pub fn play<E>(
   settings: Settings,
   take session: Session,
-  report: fn(Step, Event) fails E,
+  report: fn(Chapter, Step, Event) fails E,
 ) -> Summary {
   var simulator = Simulator(settings, session)
   simulator.run(report)
 }
 
-fn Simulator.run<E>(edit self, report: fn(Step, Event) fails E) -> Summary {
+fn Simulator.run<E>(edit self, report: fn(Chapter, Step, Event) fails E) -> Summary {
   while @next_action() is some(action) {
     if @session.step(action, report) is some(event) { @plan_faults(event) }
   }

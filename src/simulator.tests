@@ -14,13 +14,13 @@ const usual = Settings {
 }
 
 fn run<E>(settings: Settings, report: fn(Step, Event) fails E) -> Summary {
-  play(settings, settings.new_session(), report)
+  play(settings, settings.new_session(), (_, step, event) => report(step, event))
 }
 
 fn new_simulator(settings: Settings) -> Simulator { Simulator(settings, settings.new_session()) }
 
 fn Simulator.step(edit self, action: Action) -> Event? {
-  @session.step(action, (_, _) => {})
+  @session.step(action, (_, _, _) => {})
 }
 
 fn events_of(settings: Settings) -> List<(Step, Event)> {
@@ -215,14 +215,14 @@ test "a run stops just after the first view that breaks a rule" {
   }
 
   var views = 0
-  expect simulator.run((_, event) => if event is :returned(_) { views += 1 }) fails :lost_page
+  expect simulator.run((_, _, event) => if event is :returned(_) { views += 1 }) fails :lost_page
   expect views == 1
 }
 
 test "a session that's taken over has each message that's in flight delivered, and no other" {
   var session = usual.new_session()
   for action in [Action.ask(0), :deliver(0), :deliver(1), :deliver(5), :crash(:desk(0))] {
-    _ = session.step(action, (_, _) => {})
+    _ = session.step(action, (_, _, _) => {})
   }
 
   var simulator = Simulator(usual, session), delivered = List<MessageId>()

@@ -94,12 +94,26 @@ pub fn Studio.machines_up(self) -> List<Machine> { @machines().filter(machine =>
 // For each assistant, the newest update that a majority of the nodes, up or down, hold or have
 // passed.
 pub fn Studio.majority_versions(self) -> List<Size> {
+  claim result.size == @past.assistants()
+  claim every assistant, version in result {
+    @past.is_made(@now, assistant, version) and not @past.is_made(@now, assistant, version + 1)
+  }
+
   List.filled_by(@nodes[0].records.size, assistant => majority_version(@nodes, assistant))
 }
 
 fn majority_version(nodes: [Node], assistant: Size) -> Size {
-  held = nodes.map(node => node.records[assistant].entry.version).sorted()
-  held[(held.size - 1) / 2]
+  require nodes.size >= 1
+  claim 2 * count_holders(nodes, assistant, result) > nodes.size
+  claim 2 * count_holders(nodes, assistant, result + 1) <= nodes.size
+
+  held = nodes.map(node => node.records[assistant].entry.version)
+  in_order = held.sorted()
+  middle = (held.size - 1) / 2
+  proof sorted_holders(in_order, middle)
+  proof holders_in_any_order(nodes, assistant, held, in_order, in_order[middle])
+  proof holders_in_any_order(nodes, assistant, held, in_order, in_order[middle] + 1)
+  in_order[middle]
 }
 
 // The one machine that this action may change. There's none if it only touches the network.

@@ -13,6 +13,11 @@ spec fn nodes_are_sound(past: History, nodes: [Node]) -> Bool {
     }
 }
 
+// How many of the nodes hold this update, or a later one.
+spec fn count_holders(nodes: [Node], assistant: Int, version: Int) -> Int {
+  nodes.count(node => (node.records.get(assistant)?.entry.version else 0) >= version)
+}
+
 spec fn desks_are_sound(past: History, desks: [Desk]) -> Bool {
   every id, desk in desks { desk.id == id and desk.is_sound(past) }
 }
@@ -159,4 +164,33 @@ proof fn time_passes(
   later = past.with_moment(after)
   moment_is_sound(past, before, after)
   prove every each in desks { each.is_sound(later) } by { desk_stays_sound(past, later, each) }
+}
+
+proof fn sorted_holders(held: [Size], at: Size) {
+  require held.is_sorted(), at < held.size
+  claim held.count(version => version >= held[at]) >= held.size - at
+  claim held.count(version => version >= held[at] + 1) < held.size - at
+
+  prove held == held[..at] + held[at..]
+
+  count_join(held[..at], held[at..], version => version >= held[at])
+  prove held[at..].count(version => version >= held[at]) == held.size - at
+  prove held == held[..at + 1] + held[at + 1..]
+  count_join(held[..at + 1], held[at + 1..], version => version >= held[at] + 1)
+  prove held[..at + 1].count(version => version >= held[at] + 1) == 0
+}
+
+proof fn holders_in_any_order(
+  nodes: [Node],
+  assistant: Size,
+  held: [Size],
+  reordered: [Size],
+  least: Int,
+) {
+  require is_permutation(reordered, held), held.size == nodes.size
+  require every at, node in nodes { node.records.get(assistant)?.entry.version == held[at] }
+  claim count_holders(nodes, assistant, least) == reordered.count(version => version >= least)
+
+  permutation_filter(reordered, held, version => version >= least)
+  prove held.count(version => version >= least) == reordered.count(version => version >= least)
 }
