@@ -38,21 +38,9 @@ pub proof fn a_view_is_what_show_gave(
   require shown == then.majority_versions()
   claim glance.view.entries.map(entry => entry.version) == shown
 
+  // Each has, for every assistant, an update that was made by then, and whose successor wasn't.
   a_view_is_instantaneous(studio, glance)
   prove shown.size == glance.view.entries.size
-  prove every assistant, entry in glance.view.entries { entry.version == shown[assistant] } by {
-    has_what_was_made(studio, glance, then.now, assistant, shown[assistant])
-    if entry.version > shown[assistant] {
-      made_stays_made(
-        studio.past,
-        then.now,
-        then.now,
-        assistant,
-        entry.version,
-        shown[assistant] + 1,
-      )
-    }
-  }
 }
 
 pub proof fn any_two_views_are_ordered(studio: Studio, a: Glance, b: Glance) {

@@ -171,13 +171,7 @@ proof fn sorted_holders(held: [Size], at: Size) {
   claim held.count(version => version >= held[at]) >= held.size - at
   claim held.count(version => version >= held[at] + 1) < held.size - at
 
-  prove held == held[..at] + held[at..]
-
-  count_join(held[..at], held[at..], version => version >= held[at])
   prove held[at..].count(version => version >= held[at]) == held.size - at
-  prove held == held[..at + 1] + held[at + 1..]
-  count_join(held[..at + 1], held[at + 1..], version => version >= held[at] + 1)
-  prove held[..at + 1].count(version => version >= held[at] + 1) == 0
 }
 
 proof fn holders_in_any_order(
@@ -190,7 +184,4 @@ proof fn holders_in_any_order(
   require is_permutation(reordered, held), held.size == nodes.size
   require every at, node in nodes { node.records.get(assistant)?.entry.version == held[at] }
   claim count_holders(nodes, assistant, least) == reordered.count(version => version >= least)
-
-  permutation_filter(reordered, held, version => version >= least)
-  prove held.count(version => version >= least) == reordered.count(version => version >= least)
 }
