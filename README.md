@@ -12,6 +12,7 @@ its justification.
     tmp/main --seed 7 --loss 30 --crashes 80    # a rough day
     tmp/main --dead-nodes 2 --quiet             # two nodes fail for good, and the work goes on
     tmp/main --dead-nodes 3 --quiet             # no majority is left, so the work stops
+    tmp/main --script day.txt                   # a schedule of your own
     tmp/main --help
 
 The number in the margin is the step, which counts everything that happens. Each collect is shown as
@@ -32,13 +33,53 @@ the update that it found for each assistant. These two views are from the first 
               Aki went from update 0 to 2, so this view is borrowed from update 2.
               Aki took it in steps 151-212, within this request. The desks stood this way at step 193.
 
-It exits with 0 when every desk has seen the chapter finished, 1 if a view breaks a rule, 2 for a
-wrong option, 3 if the work stops for lack of a majority, 101 if the output can't be written, and
-102 if the system refuses it memory.
+It exits with 0 when every desk has seen the chapter finished or a script is over, 1 if a view
+breaks a rule, 2 for a wrong option or script, 3 if the work stops for lack of a majority, 101 if
+the output can't be written, and 102 if the system refuses it memory.
 
 Time and memory grow roughly in proportion to the pages, the readers and the nodes, and as the
 square of the assistants: 1,000 of those take about 300 MB. Nothing limits the memory, so a studio
 that's too large may use up the machine's before any is refused.
+
+## Writing the schedule yourself
+
+With `--script FILE`, nothing happens unless a line says so. Try this one with `--nodes 3`:
+
+    # An update reaches one node, and its writer crashes.
+    Aki asks
+    Aki finishes
+    Aki inks
+    Aki sends to 1
+    Aki crashes
+    show
+    Reader 1 asks
+    Reader 1 finishes on 2 3   # misses it
+    Reader 2 asks
+    Reader 2 finishes on 1 2   # finds it
+    play
+
+A script has one sentence a line. Blank lines, extra spaces and anything from `#` on are ignored.
+Desks are named as they're printed, such as `Aki`, `Reader 1` and `Assistant 9`.
+
+| Sentence | What happens |
+|-|-|
+| `Aki asks` | A desk that's up and isn't waiting requests a view. |
+| `Aki inks`, `hands on`, `receives`, `strikes off` or `tones` | An assistant starts that update. They need a view that allows it, with no request, update or crash of their own since. |
+| `Aki crashes`, `Aki restarts`, `Node 2 crashes`, `Node 2 restarts` | What's up crashes, or what's down restarts. |
+| `Aki reaches 1 3` | The request that the waiting desk has as the line begins goes to each node in turn, and each reply comes straight back. A node has to be up, and gets a request only once. An update that's resumed after a crash is a new request. |
+| `Aki sends to 1 3` | The same, but the replies are held back. |
+| `Aki hears from 1 3` | The oldest held reply from each node arrives, however stale, and whoever has crashed since. |
+| `Aki finishes on 2 3` | The waiting desk keeps reaching the first of these that's up and hasn't had its current request, until it has its view or finishes its update. If there's none, it stays waiting. `Aki finishes` lists every node. |
+| `show` | Prints the updates that each node holds, the newest that a majority holds or has passed, and each desk that's down or waiting. `--quiet` hides it. |
+| `play` | As the last sentence, hands everything to the simulator, which restarts whatever is down, and finishes the chapter under the seed and the fault options. |
+
+Asking, starting an update, a crash, a restart, and the arrival of a request or a reply each take one
+step. Messages are counted when they're sent. Those that never arrive are kept for `play`, so a
+script's memory grows with its length.
+
+A line that isn't understood, or names a desk or a node that the studio lacks, is refused before
+anything is printed. So are a file that can't be read, and `--dead-nodes` above 0. A line that can't
+happen when its turn comes stops the run there, with no summary, and none of that line happens.
 
 ## How it works
 
@@ -53,25 +94,29 @@ Dolev.
 - **An update** is a view, and then a write of the new record, with that view, to a majority. After
   a crash, an assistant finishes an interrupted write before anything else (src/desk.stet).
 
-src/studio.stet joins these by a network, and src/simulator.stet chooses what happens at each step.
+src/studio.stet joins these by a network, and src/session.stet reports, counts and audits each step.
+src/director.stet chooses the steps from a script, which src/script.stet reads, and after `play`
+src/simulator.stet chooses them from the seed. A run with no script is just `play`.
 
 ## What's proved
 
 These hold for any number of pages, nodes, assistants and readers, in any order of events, with any
-crashes and any lost or repeated messages. A crash is assumed to spare the disk. They're stated in
-src/guarantees.stet, unless another file is named.
+crashes and any lost or repeated messages, and so under any script. A crash is assumed to spare the
+disk. They're stated in src/guarantees.stet, unless another file is named.
 
 **Views**
 
 - Every view is how the desks stood at one instant during its request. An update counts from when a
   majority of the nodes hold it, or a later one.
+- Every view has exactly the updates that `show` works out as the majority's at that instant.
+  Writing those out as text is only tested.
 - Of any two views, one is at least as new for every assistant.
 - A view includes every update that finished before it was requested.
 - A view, borrowed or not, was taken entirely during the request that it answers.
 - No view loses a page. Each of the chapter's pages is in a pile on somebody's list, and no other
-  page is. That needs the assistants to keep to their chores, which is proved of the simulator, so
-  it holds of every view that the command prints (src/main.stet). The proof ends at each pile's
-  first and last page. Writing those out as text is only tested.
+  page is. That needs the assistants to keep to their chores, which is proved of the simulator and
+  of scripts, so it holds of every view that the command prints (src/main.stet). The proof ends at
+  each pile's first and last page. Writing those out as text is only tested.
 
 **The reason that comes with a view**
 
@@ -94,11 +139,17 @@ Putting these into words is only tested.
 
 So neither busy assistants nor a dead minority can hold a desk up forever, if it stays up, keeps
 resending, and its messages sometimes get through. That the simulator sees to those is only tested.
+A script needn't, and may leave a desk waiting.
+
+**Scripts**
+
+- A line that's refused when its turn comes takes no step (src/director.stet). Which lines are
+  refused, and which steps the others take, are only tested.
 
 **The audit and the exit code**
 
 - A step changes one machine at most (`Studio.step`). The audit is shown that machine and the event
-  of every step, and the summary is printed only if it has passed them all (src/simulator.stet). If
+  of every step, and the summary is printed only if it has passed them all (src/director.stet). If
   it fails one, the command reports an error and exits with 1 (src/main.stet).
 
 ## What's only checked or tested
@@ -110,6 +161,9 @@ resending, and its messages sometimes get through. That the simulator sees to th
   So is the absence of panics: the proofs say nothing of a step that panics.
 - The printed text is only tested. One test reads whole runs back, and checks each view's pages and
   reason from the text alone (src/transcript.tests).
+- Reading a script, the text of `show`, and the handover at `play` are only tested. One test draws
+  scripts at random, compares their printed views with `show`, and plays each to the end
+  (src/director.tests).
 - The options, the rates of the faults, that dead nodes stay down, who tones which batch, the
   summary's counts and exit codes 0, 2 and 3 are only tested.
 - That a step takes about as long however many pages, readers or nodes there are is only tested
