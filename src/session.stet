@@ -4,7 +4,7 @@ import ./guarantees
 import ./handover { keeps_to_chores }
 import ./pages { Chapter, Count }
 import ./records { Step }
-import ./studio { Action, Event, Studio }
+import ./studio { Action, Event, Machine, Studio }
 
 pub type Ending =
   | finished  // Every desk saw the chapter finished.
@@ -25,6 +25,7 @@ pub data Summary {
 pub type Session {
   pub readonly chapter: Chapter,
   pub readonly studio: Studio,
+  pub readonly actor: Machine? = none,  // The one machine that the latest step may have changed.
   audit: Audit,
   counts: Summary = Summary { ending: :script_over },  // `summary` fills in the rest.
 }
@@ -52,7 +53,7 @@ pub fn Session.step<E>(
 ) -> Event? {
   proved require @allows(action)
 
-  actor = @studio.actor(action)
+  @actor = @studio.actor(action)
   event = @studio.step(action)
   if event is some(happened) {
     proof if happened is :returned(glance) {
@@ -63,7 +64,7 @@ pub fn Session.step<E>(
     @counts.count(happened)
   }
 
-  @audit.observe(@studio.now, @studio.nodes, actor, event)
+  @audit.observe(@studio.now, @studio.nodes, @actor, event)
   event
 }
 

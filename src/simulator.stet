@@ -56,7 +56,6 @@ type Simulator {
   rng: random.Rng,
   tick: Int = 0,
   timers: Heap<Timer> = Heap(),
-  actor: Machine? = none,  // The one machine that the latest action may have changed.
   // The messages, and each desk's round, that already have their timers.
   timed_messages: Size = 0,
   timed_rounds: List<Size?>,
@@ -117,13 +116,11 @@ fn Simulator.next_action(edit self) -> Action? {
   claim if result is some(action) { @session.allows(action) }
 
   @time_new_messages()
-  if @actor is some(:desk(desk)) { @time_new_round(desk) }
+  if @session.actor is some(:desk(desk)) { @time_new_round(desk) }
   loop {
     timer = try @timers.pop(is_sooner)
     @tick = timer.due
-    action = @action_for(timer.task) else continue
-    @actor = @session.studio.actor(action)
-    return action
+    if @action_for(timer.task) is some(action) { return action }
   }
 }
 
