@@ -1,10 +1,15 @@
 # Notes
 
 ## Open questions about the spec
-- **Is `Reader 1 inks` refused at once, or when its turn comes?** The ticket on scripts doesn't say.
-  Here it's understood, and names a desk that the studio has, so it stops the run at its turn.
-- **May a desk that isn't waiting be told to finish?** The ticket only speaks of a waiting desk.
-  Here that line can't happen, and stops the run.
+- **May an assistant start a different update while one that they gave up is missing from their
+  view?** The ticket says that the desk forgets it. But nothing is called back, so it may still turn
+  up. Two updates would then share a number, or the second would undo the first, and a page could be
+  lost (rules 1, 5 and 7). Those rules come first, so here that line can't happen. The assistant may
+  repeat the same chore, or get a view that shows the update and then do any.
+- **May a desk compare steps to decide whether to borrow?** After an update is given up, the view in
+  the next one may have been asked for before the borrower's own request (rule 4). Here the borrower
+  compares the two steps, and collects again if so. Real desks would need a common clock for that.
+  Without one, they'd have to pass over the view in every update that follows a given-up one.
 
 ## Rules that must always hold
 These hold under any script too, with or without `play`. But a script may leave a desk waiting,
@@ -19,6 +24,8 @@ since nothing happens unless a line says so.
 7. The reason that's printed with my view is true.
 8. My view has exactly the updates that `show` would give as the majority's, at the step when the
    desks "stood this way".
+9. A request that I've given up never gets a view, however late its replies come.
+10. Giving up changes nothing on any node, or at any other desk.
 
 ## Other rules
 - An update counts as made from the step at which a majority of the nodes hold it, or a later one
@@ -47,6 +54,11 @@ since nothing happens unless a line says so.
   `Node 02` are refused. Tabs count as spaces, and CR LF and a byte-order mark are allowed.
 - A node may be listed twice. `reaches` and `sends to` then can't happen, `hears from` needs two
   held replies, and `finishes on` is the same as if it were listed once.
+- `Reader 1 inks`, and `finishes` for a desk that isn't waiting, each stop the run at their turn.
+- A given-up update counts as made like any other, once a majority holds it. The summary counts it
+  only if it's repeated, and then finishes.
+- A repeated update is printed as starting again. It keeps its number, and the view that was first
+  stored in it. After `play`, an assistant repeats a given-up update that their view doesn't show.
 - A held reply that arrives at a desk that's down takes its step, and is gone.
 - A `play` that isn't the last sentence is refused before anything is printed, by its own line.
 - The seed and the fault options do nothing until `play`. It also hands over the requests that the
