@@ -2,7 +2,8 @@
 import ./pages { Progress }
 
 // A position in the order of everything that happens. The rules copy steps into views, so that a
-// view can be explained and checked, but they never decide anything by one.
+// view can be explained and checked. Only `Scan.lender` decides anything by one, and that makes no
+// difference until an update is given up.
 pub type Step = Size
 
 // One assistant's progress after `version` updates.

@@ -107,12 +107,17 @@ fn Scan.own_view(self, now: Step) -> View {
 }
 
 // One new version isn't enough, since its view may be older than this request. But the first
-// collect shows that this version was still unfinished at the request, and an assistant finishes
-// each update before starting the view for the next.
+// collect shows that this version was still unfinished at the request, so the view for the next is
+// recent enough if the assistant finished it first. If they gave it up instead, that view may be
+// too old as well, and then the one after it will do.
 fn Scan.lender(self) -> Size? {
   first = @collects[0]
   for assistant, record in @newest {
-    if record.entry.version - first[assistant] >= 2 { return assistant }
+    if record.entry.version - first[assistant] >= 2
+        and record.view is some(view)
+        and view.started_at > @requested_at {
+      return assistant
+    }
   }
 
   none

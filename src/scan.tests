@@ -1,8 +1,9 @@
 import ./samples { records_at, view_in }
 
-// Runs a scan that's requested at step 10. Each collect takes 5 steps, as does each write-back.
-fn scan_of(collects: [List<Size>]) -> Glance? {
-  var scan = Scan(7, collects[0].size, 10)
+// Each collect takes 5 steps, as does each write-back. The view in each sample update was asked for
+// at the step of that update's number.
+fn scan_of(collects: [List<Size>], requested_at: Step = 0) -> Glance? {
+  var scan = Scan(7, collects[0].size, requested_at)
   for at, found in collects {
     scan.add_reply(records_at(found))
     if scan.finish_collect(15 + 10 * at) is some(glance) { return glance }
@@ -15,7 +16,7 @@ fn scan_of(collects: [List<Size>]) -> Glance? {
 test "one collect is never enough" { expect scan_of([[0, 0]]) is none }
 
 test "two matching collects give a view of the instant between them" {
-  expect scan_of([[1, 0], [1, 1], [1, 1]]) == Glance {
+  expect scan_of([[1, 0], [1, 1], [1, 1]], requested_at: 10) == Glance {
     desk: 7,
     requested_at: 10,
     returned_at: 35,
@@ -53,4 +54,12 @@ test "a collect takes each assistant's newest record from any reply" {
 test "the slowest scan takes two collects more than there are assistants" {
   glance = scan_of([[0, 0], [1, 0], [1, 1], each([1, 1], [2, 1], [1, 2])])
   expect glance?.collects.size == 4
+}
+
+test "a view that was asked for before the request is passed over, even two updates on" {
+  expect scan_of([[3], [5]], requested_at: 4)?.source == :borrowed_from(0)
+  expect scan_of([[3], [5]], requested_at: 5) is none
+  expect scan_of([[3], [5], [5]], requested_at: 5)?.source == :matching_collects
+  expect scan_of([[3], [5], [6]], requested_at: 5)?.source == :borrowed_from(0)
+  expect scan_of([[3, 4], [5, 6]], requested_at: 5)?.source == :borrowed_from(1)
 }
