@@ -62,7 +62,7 @@ pub fn Audit.observe(edit self, now: Step, nodes: [Node], actor: Machine?, event
       @check(glance, now)
       @requesters[glance.desk].last_view = glance.view
     }
-    :crashed(_) | :restarted(_) => {}
+    :repeated(_) | :gave_up(_, _) | :crashed(_) | :restarted(_) => {}
   }
 }
 

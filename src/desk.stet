@@ -19,6 +19,9 @@ pub type Task =
 // What a reply may complete.
 pub type Outcome = returned(Glance) | finished(Record)
 
+// What a desk may be waiting for.
+pub type Wait = view(requested_at: Step) | update(version: Size)
+
 // The assistants' desks are numbered first, and the rest are readers'.
 pub type Desk {
   pub readonly id: Size,
@@ -28,6 +31,9 @@ pub type Desk {
   pub readonly round: Size,
   pub readonly answered: List<Bool>,  // Whether each node has replied in this round.
   answers: Size = 0,
+  // The last update, if it was given up. It's never resumed, but it may still turn up, so it stays
+  // on disk to keep the next one from contradicting it.
+  given_up: Record? = none,
 }
   claim @answers == @answered.count(has_answered => has_answered)
 
@@ -59,8 +65,15 @@ pub fn Desk.ask_for_view(edit self, now: Step) -> Bool {
   true
 }
 
-// Starts an update. Returns none unless this is an assistant who has just got a view. That view
-// includes the assistant's own last update, so it also gives the next version.
+// The update that this desk gave up, if it has since got a view that lacks it.
+pub fn Desk.missing_update(self) -> read Record? {
+  record = try @given_up
+  :viewed(view) = @task else return none
+  if view.entries[@id].version < record.entry.version { record } else { none }
+}
+
+// Starts an update. Returns none unless this is an assistant who has just got a view, and that view
+// includes the assistant's own last update. So it also gives the next version.
 pub fn Desk.publish(edit self, progress: Progress) -> Record? {
   claim @follows(old self)
   claim if result is some(record) {
@@ -79,7 +92,7 @@ pub fn Desk.publish(edit self, progress: Progress) -> Record? {
   }
 
   :viewed(view) = @task else return none
-  if @id >= @assistants { return none }
+  if @id >= @assistants or @missing_update() is not none { return none }
 
   version = view.entries[@id].version + 1
   record = Record { owner: @id, entry: Entry { version, progress }, view }
@@ -91,8 +104,34 @@ pub fn Desk.publish(edit self, progress: Progress) -> Record? {
     update_is_true(past, self, view, record)
   }
 
+  @given_up = none
   @start_round(:writing(record))
   record
+}
+
+// Starts the missing update again, just as it was. Returns none unless it has this progress. Any
+// other update would share its version, or undo work that another desk may yet see and rely on.
+pub fn Desk.repeat(edit self, progress: Progress) -> Record? {
+  record = copy try @missing_update()
+  if record.entry.progress != progress { return none }
+  @given_up = none
+  @start_round(:writing(record))
+  record
+}
+
+// Stops waiting. Returns none if the desk is down, or isn't waiting.
+pub fn Desk.give_up(edit self) -> Wait? {
+  wait: Wait = match @task {
+    :collecting(scan) | :writing_back(scan) => :view(scan.requested_at)
+    :writing(record) => {
+      @given_up = record
+      :update(record.entry.version)
+    }
+    :idle | :viewed(_) | :down(_) => return none
+  }
+
+  @start_round(:idle)
+  wait
 }
 
 pub fn Desk.receive(edit self, node: Size, round: Size, reply: Reply, now: Step) -> Outcome? {
@@ -205,9 +244,7 @@ pub fn Desk.crash(edit self) -> Bool {
   true
 }
 
-// An interrupted update has to be finished first. If it were dropped, the next one could reuse its
-// version, or lend a view that's older than the borrower's request. Returns false if the desk is
-// up.
+// An update that the crash interrupted is finished first. Returns false if the desk is up.
 pub fn Desk.restart(edit self) -> Bool {
   claim @follows(old self)
   claim every past: History {

@@ -23,11 +23,15 @@ pub fn describe(chapter: Chapter, step: Step, event: Event) -> Text? {
   lines: List<Text> = match event {
     :asked(_) => return none
     :returned(glance) => glance_lines(chapter, glance)
-    :published(record) => {
+    :published(record) | :repeated(record) => {
       list = page_list(chapter, record.owner, record.entry.progress)
       ["{name(chapter, record.owner)} starts update {record.entry.version}: {list}"]
     }
     :finished(record) => ["{name(chapter, record.owner)} finishes update {record.entry.version}"]
+    :gave_up(desk, :view(requested_at)) => [
+      "{name(chapter, desk)} gives up the view asked for at step {requested_at}",
+    ]
+    :gave_up(desk, :update(version)) => ["{name(chapter, desk)} gives up update {version}"]
     :crashed(machine) => ["{machine_name(chapter, machine)} crashes"]
     :restarted(machine) => ["{machine_name(chapter, machine)} restarts"]
   }

@@ -81,6 +81,6 @@ fn Summary.count(edit self, event: Event) {
     }
     :finished(_) => @updates += 1
     :crashed(_) => @crashes += 1
-    :asked(_) | :published(_) | :restarted(_) => {}
+    :asked(_) | :published(_) | :repeated(_) | :gave_up(_, _) | :restarted(_) => {}
   }
 }

@@ -209,7 +209,7 @@ fn Simulator.wake(edit self, desk: Size, round: Size) -> Action? {
 // Crashes come while an update is on its way to the nodes, which is when they can do most harm.
 fn Simulator.plan_faults(edit self, event: Event) {
   match event {
-    :published(record) => {
+    :published(record) | :repeated(record) => {
       @updates_started += 1
       for node in 0..@fatal_updates.size {
         if @fatal_updates[node] == @updates_started { @schedule(@up_to(crash_delay), :kill(node)) }
@@ -220,7 +220,7 @@ fn Simulator.plan_faults(edit self, event: Event) {
       }
     }
     :crashed(machine) => @plan_restart(machine)
-    :asked(_) | :returned(_) | :finished(_) | :restarted(_) => {}
+    :asked(_) | :returned(_) | :finished(_) | :gave_up(_, _) | :restarted(_) => {}
   }
 }
 

@@ -2,7 +2,7 @@
 // so messages may be delayed, reordered, repeated or lost, and any machine may crash at any time.
 part proofs/studio
 
-import ./desk { Desk, desk_stays_sound }
+import ./desk { Desk, Wait, desk_stays_sound }
 import ./history { History }
 import ./node { Node, Reply, Request }
 import ./pages { Progress }
@@ -20,6 +20,7 @@ pub type Action =
   | ask(desk: Size)
   | publish(desk: Size, Progress)
   | resend(desk: Size)
+  | give_up(desk: Size)
   | deliver(MessageId)
   | duplicate(MessageId)
   | lose(MessageId)
@@ -30,7 +31,9 @@ pub type Event =
   | asked(desk: Size)
   | returned(Glance)
   | published(Record)
+  | repeated(Record)  // An update that was given up starts again.
   | finished(Record)
+  | gave_up(desk: Size, Wait)
   | crashed(Machine)
   | restarted(Machine)
 
@@ -119,7 +122,7 @@ fn majority_version(nodes: [Node], assistant: Size) -> Size {
 // The one machine that this action may change. There's none if it only touches the network.
 pub fn Studio.actor(self, action: Action) -> Machine? {
   match action {
-    :ask(desk) | :publish(desk, _) | :resend(desk) => :desk(desk)
+    :ask(desk) | :publish(desk, _) | :resend(desk) | :give_up(desk) => :desk(desk)
     :crash(machine) | :restart(machine) => machine
     :deliver(id) => {
       message = try @in_flight.get(id)
@@ -199,6 +202,7 @@ pub fn Studio.step(edit self, action: Action) -> Event? {
   match action {
     :ask(desk) => @ask(desk)
     :publish(desk, progress) => @publish(desk, progress)
+    :give_up(desk) => @give_up(desk)
     :crash(machine) => @crash(machine)
     :restart(machine) => @restart(machine)
     :deliver(id) => @deliver(try @in_flight.swap_remove(id))
@@ -247,6 +251,11 @@ fn Studio.ask(edit self, desk: Size) -> Event? {
 }
 
 fn Studio.publish(edit self, desk: Size, progress: Progress) -> Event? {
+  if @desks[desk].repeat(progress) is some(repeated) {
+    @send_requests(desk)
+    return :repeated(repeated)
+  }
+
   record = try @desks[desk].publish(progress)
   @past = proof_only(@past.with_update(record))
   proof update_is_sound(old @past, @nodes, record)
@@ -260,6 +269,8 @@ fn Studio.publish(edit self, desk: Size, progress: Progress) -> Event? {
   @send_requests(desk)
   :published(record)
 }
+
+fn Studio.give_up(edit self, desk: Size) -> Event? { :gave_up(desk, try @desks[desk].give_up()) }
 
 fn Studio.crash(edit self, machine: Machine) -> Event? {
   was_up = match machine {

@@ -132,12 +132,72 @@ test "an assistant who restarts sends the interrupted update again" {
   expect studio.run_round(assistant, [0, 1]) is some(:finished(_))
 }
 
+test "a request that's given up gets no view, and its replies don't count for the next" {
+  var studio = Studio(3, 1, 2)
+  _ = studio.step(:ask(reader))
+  for _ in 0..each(0..3) { expect studio.run_round(reader, [0, 1]) is none }
+  expect studio.step(:give_up(reader)) == :gave_up(reader, :view(1))
+  expect studio.step(:give_up(reader)) is none
+
+  first_new = studio.sent
+  if each(false, true) { _ = studio.step(:ask(reader)) }
+  for request in studio.in_flight.keys().filter(id => id < first_new) {
+    reply = studio.sent
+    expect studio.step(:deliver(request)) is none and studio.step(:deliver(reply)) is none
+    expect studio.desks[reader].answered == [false, false, false]
+  }
+}
+
+// The assistant's update reaches only node 0, and is given up.
+fn Studio.give_up_update(edit self) {
+  @start_update()
+  expect @run_round(assistant, [0]) is none
+  expect @step(:give_up(assistant)) == :gave_up(assistant, :update(1))
+}
+
+test "a given-up update that the assistant's view lacks can only be repeated" {
+  var studio = Studio(3, 1, 2)
+  studio.give_up_update()
+  if each(false, true) {
+    _ = studio.step(:crash(:desk(assistant)))
+    _ = studio.step(:restart(:desk(assistant)))
+  }
+
+  expect version_in(studio.glance(assistant, [1, 2])) == 0
+  expect studio.step(:publish(assistant, Progress { received: 1 })) is none
+
+  record = copy studio.nodes[0].records[assistant]
+  expect studio.step(:publish(assistant, Progress { inked: 1 })) == :repeated(record)
+  expect studio.run_round(assistant, [1, 2]) == :finished(record)
+}
+
+test "a view that was asked for before a given-up update was made isn't lent to a later request" {
+  var studio = Studio(3, 1, 2)
+  studio.give_up_update()
+  _ = studio.step(:ask(assistant))
+  _ = studio.step(:ask(reader))
+  expect studio.run_round(reader, [1, 2]) is none
+  expect version_in(studio.finish_glance(assistant, [0, 1])) == 1
+  expect studio.step(:publish(assistant, Progress { inked: 2 })) is some(:published(_))
+  expect studio.run_round(assistant, [0, 1]) is some(:finished(_))
+
+  glance = studio.finish_glance(reader, [1, 2])
+  expect glance.source == :matching_collects and glance.collects == [[0], [2], [2]]
+}
+
 // What an unkind network might do next for this desk, if it can only reach these nodes.
-fn Studio.unkind_action(self, edit rng: random.Rng, desk: Size, reachable: [Size]) -> Action {
+fn Studio.unkind_action(
+  self,
+  edit rng: random.Rng,
+  desk: Size,
+  reachable: [Size],
+  gives_up: Bool,
+) -> Action {
   match rng.below(100) {
     0 => return :crash(:desk(desk))
     1 => return :crash(:node(rng.below(@nodes.size)))
     2..=6 => return :restart(:node(rng.below(@nodes.size)))
+    7..=20 if gives_up and @desks[desk].task is :writing(_) => return :give_up(desk)
     else => {}
   }
 
@@ -160,7 +220,7 @@ fn Studio.unkind_action(self, edit rng: random.Rng, desk: Size, reachable: [Size
 
 // One desk at a time runs for a while and is then frozen, which leaves updates half made for far
 // longer than the simulator's delays do.
-test "no view breaks a rule on an unkind schedule" (seed: u32) {
+test "no view breaks a rule on an unkind schedule" (seed: u32, gives_up: Bool) {
   var rng = random.new(seed)
   (nodes, assistants) = (rng.between(2, 4), rng.between(1, 3))
   var studio = Studio(nodes, assistants, 2), views = 0
@@ -169,7 +229,7 @@ test "no view breaks a rule on an unkind schedule" (seed: u32) {
     desk = rng.below(studio.desks.size)
     reachable = rng.sample(List.filled_by(nodes, node => Size(node)), rng.between(1, nodes))
     for _ in 0..rng.below(20) {
-      action = studio.unkind_action(edit rng, desk, reachable)
+      action = studio.unkind_action(edit rng, desk, reachable, gives_up)
       actor = studio.actor(action)
       event = studio.step(action)
       audit.observe(studio.now, studio.nodes, actor, event)
