@@ -66,6 +66,10 @@ fn Director.follow<E>(
       @step(:ask(desk), report)
     }
     :start(desk, chore) => @step(:publish(desk, @progress_after(desk, chore)), report)
+    :give_up(desk) => {
+      @check_waiting(desk)
+      @step(:give_up(desk), report)
+    }
     :crash(machine) => {
       @check_up(machine)
       @step(:crash(machine), report)
@@ -169,7 +173,16 @@ fn Director.progress_after(self, desk: Size, chore: Chore) -> Progress {
     fail @refusal("{name}'s view shows no page {ready_for(chore)}")
   }
 
-  view.entries[desk].progress.after(chore)
+  progress = view.entries[desk].progress.after(chore)
+  if @session.studio.desks[desk].missing_update() is some(missing)
+      and missing.entry.progress != progress {
+    fail @refusal(
+      "{name} gave up update {missing.entry.version}, which may still turn up, "
+        + "and has to repeat it or get a view that shows it"
+    )
+  }
+
+  progress
 }
 
 table ready_for(chore: Chore) -> Str {

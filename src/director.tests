@@ -25,6 +25,10 @@ fn events_of(text: Str) -> List<(Step, Event)> {
 
 const viewed = "Aki asks; Aki finishes"
 
+// Aki's next update may be to receive Ben's page, or to ink.
+const has_a_choice = "Ben asks; Ben finishes; Ben inks; Ben finishes; "
+  + "Ben asks; Ben finishes; Ben hands on; Ben finishes; {viewed}"
+
 test "nothing happens unless a line says so" {
   expect summary_of("") == Summary { ending: :script_over }
   expect summary_of("Aki asks") == Summary { ending: :script_over, steps: 1, messages: 3 }
@@ -65,6 +69,21 @@ test "a line that can't happen says why, and none of it happens" {
       "Reader 1 asks; Reader 1 finishes",
       "Reader 1 inks",
       "Reader 1 isn't an assistant, and has no chores",
+    ),
+    ("", "Aki gives up", "Aki isn't waiting for the nodes"),
+    (viewed, "Aki gives up", "Aki isn't waiting for the nodes"),
+    ("{viewed}; Aki inks; Aki crashes", "Aki gives up", "Aki's desk is down"),
+    ("Aki asks; Aki gives up", "Aki finishes", "Aki isn't waiting for the nodes"),
+    (
+      "{viewed}; Aki inks; Aki gives up",
+      "Aki inks",
+      "Aki needs a fresh view before starting an update",
+    ),
+    (
+      "{has_a_choice}; Aki receives; Aki sends to 3; Aki gives up; {viewed}",
+      "Aki inks",
+      "Aki gave up update 1, which may still turn up, "
+        + "and has to repeat it or get a view that shows it",
     ),
     ("Node 2 crashes", "Node 2 crashes", "Node 2 is down"),
     ("Aki crashes", "Aki crashes", "Aki's desk is down"),
@@ -153,6 +172,22 @@ test "play restarts whatever is down, and the steps and counts carry on" {
   summary = summary_of("{start}; {crashes}; play")
   expect (summary.ending, summary.updates, summary.crashes) == (:finished, 10, 5)
   expect summary.views == events.count(((_, event)) => event is :returned(_))
+}
+
+test "once a view shows a given-up update, any chore may follow it" {
+  given_up = "{has_a_choice}; Aki receives; Aki sends to 3; Aki gives up"
+  events = events_of("{given_up}; Aki asks; Aki finishes on 3 1; Aki inks; Aki finishes")
+  expect events.last() is some((_, :finished(record)))
+    and record.entry.version == 2
+    and record.entry.progress == Progress { inked: 1, received: 1 }
+}
+
+test "play finishes the chapter, however far a given-up update had got" {
+  sent = each("", "Aki sends to 3", "Aki sends to 1 3")
+  since = each("", viewed, "Aki crashes", "Aki asks; Aki gives up")
+  text = "{has_a_choice}; Aki receives; {sent}; Aki gives up; {since}; play"
+  settings = Settings { ..small, seed: each(1..=3), faults: Faults { loss: each(0, 60) } }
+  expect run(settings, script_of(text), (_, _, _) => {}, _ => {}).ending is :finished
 }
 
 const chores: List<Text> = ["inks", "hands on", "receives", "strikes off", "tones"]

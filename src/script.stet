@@ -9,6 +9,7 @@ import ./studio { Machine }
 pub type Sentence =
   | ask(desk: Size)
   | start(desk: Size, Chore)
+  | give_up(desk: Size)
   | crash(Machine)
   | restart(Machine)
   | reach(desk: Size, nodes: List<Size>)
@@ -69,6 +70,7 @@ fn Parser.desk_sentence(self, desk: Size, words: [Str]) -> Sentence {
     ["receives"] => :start(desk, :receive)
     ["strikes", "off"] => :start(desk, :strike_off)
     ["tones"] => :start(desk, :tone)
+    ["gives", "up"] => :give_up(desk)
     ["crashes"] => :crash(:desk(desk))
     ["restarts"] => :restart(:desk(desk))
     ["reaches", _, ..] => :reach(desk, @nodes(words[1..]))

@@ -16,6 +16,8 @@ test "each sentence is understood" {
   expect sentence_of("Dai receives") == :start(3, :receive)
   expect sentence_of("Hana strikes off") == :start(7, :strike_off)
   expect sentence_of("Assistant 9 tones") == :start(8, :tone)
+  expect sentence_of("Aki gives up") == :give_up(0)
+  expect sentence_of("Reader 2 gives up") == :give_up(10)
   expect sentence_of("Reader 1 crashes") == :crash(:desk(9))
   expect sentence_of("Reader 2 restarts") == :restart(:desk(10))
   expect sentence_of("Node 1 crashes") == :crash(:node(0))
@@ -49,6 +51,9 @@ test "a line that isn't understood is refused" {
     "Aki sings",
     "Aki asks 1",
     "Aki hands",
+    "Aki gives",
+    "Aki gives up 1",
+    "Node 1 gives up",
     "Aki reaches",
     "Aki sends to",
     "Aki sends 1",

@@ -237,5 +237,10 @@ fn Simulator.pick_victim(edit self, writer: Size) -> Machine {
 }
 
 fn Simulator.chores(self, desk: Size, view: View) -> List<Chore> {
-  if @is_assistant(desk) { @settings.chapter.chores(view.desks(), desk) } else { [] }
+  if not @is_assistant(desk) { return [] }
+  allowed = @settings.chapter.chores(view.desks(), desk)
+
+  // An update that a script gave up has to be repeated, unless the view shows it.
+  missing = @session.studio.desks[desk].missing_update() else return allowed
+  allowed.filter(chore => view.entries[desk].progress.after(chore) == missing.entry.progress)
 }
