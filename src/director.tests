@@ -211,12 +211,20 @@ fn draw_line(edit rng: random.Rng, settings: Settings, name: Str, is_short: Bool
 
 // One desk at a time gets a run of lines, so that the others are left in the middle of their work.
 // A line that can't happen is left out, and each of the rest is followed by `show`.
-fn draw_script(edit rng: random.Rng, settings: Settings, is_short: Bool) -> Text {
+fn draw_script(edit rng: random.Rng, settings: Settings, is_short: Bool, gives_up: Bool) -> Text {
   var director = Director { session: settings.new_session() }, text = ""
   for _ in 0..rng.below(40) {
-    name = director.name(rng.below(director.session.studio.desks.size))
+    desk = rng.below(director.session.studio.desks.size)
+    name = director.name(desk)
     for _ in 0..rng.below(150) {
-      line = draw_line(edit rng, settings, name, is_short)
+      // Updates are short, and giving them up is the riskier, so it's drawn more often.
+      odds = if director.session.studio.desks[desk].task is :writing(_) { 4 } else { 200 }
+      line = if gives_up and rng.below(odds) == 0 {
+        "{name} gives up"
+      } else {
+        draw_line(edit rng, settings, name, is_short)
+      }
+
       (sentence, steps) =
         (script.parse(settings, line).lines[0].sentence, director.session.studio.now)
       director.follow(sentence, (_, _, _) => {}, _ => {}) catch Refusal(_) {
@@ -233,21 +241,29 @@ fn draw_script(edit rng: random.Rng, settings: Settings, is_short: Bool) -> Text
 }
 
 // The audit fails the run if any view breaks a rule. With short lines, every step is shown.
-test "any script gives true views, and play then finishes the chapter" (seed: u32, is_short: Bool) {
+test "any script gives true views, and play then finishes the chapter" (
+  seed: u32,
+  is_short: Bool,
+  gives_up: Bool,
+) {
   var rng = random.new(seed), output = List<Text>()
   chapter = Chapter { pages: rng.between(1, 4), assistants: rng.between(1, 3) }
   faults = Faults { loss: rng.below(30), repeats: rng.below(30), crashes: rng.below(101) }
   settings = Settings { chapter, readers: rng.below(3), nodes: rng.between(1, 4), seed, faults }
-  schedule = script.parse(settings, draw_script(edit rng, settings, is_short) + "play")
-  var shown = List<Text>()
+  schedule = script.parse(settings, draw_script(edit rng, settings, is_short, gives_up) + "play")
+  var shown = List<Text>(), unfinished = 0
   summary = run(
     settings,
     schedule,
-    (_, step, event) => if words.describe(chapter, step, event) is some(text) { output.push(text) },
+    (_, step, event) => {
+      if words.describe(chapter, step, event) is some(text) { output.push(text) }
+      if event is :gave_up(_, :update(_)) { unfinished += 1 }
+      if event is :repeated(_) { unfinished -= 1 }
+    },
     now => shown.push(words.state(chapter, now)),
   )
 
-  expect summary.ending is :finished and summary.updates == 5 * chapter.pages
+  expect summary.ending is :finished and summary.updates == 5 * chapter.pages - unfinished
   expect transcript.check_views((shown + output).join("\n"), chapter.pages, chapter.assistants)
     == summary.views
 }

@@ -16,6 +16,7 @@ pub type Transcript {
   views: List<Printed> = [],
   // For each entry that an update has given, the last view that its assistant got before it.
   stored: Map<Text, Printed> = Map(),
+  given_up: Set<Text> = Set(),              // Each is like "Aki: update 2", until it starts again.
   majorities: Map<Int, List<Int>> = Map(),  // What `show` gave as the majority's, by step.
 }
 
@@ -36,6 +37,7 @@ pub fn check_views(output: Str, pages: Size, assistants: Size) -> Size {
   lines = output.lines().map(line => line.trim())
   for at, line in lines {
     if line.contains(" starts update ") { transcript.read_update(around(line, "  ").1) }
+    if line.contains(" gives up ") { transcript.read_give_up(around(line, "  ").1) }
     if line.contains(" gets the view ") { transcript.read_view(lines[at..]) }
     if line.ends_with("The studio now") { transcript.read_state(lines[at..]) }
   }
@@ -45,7 +47,21 @@ pub fn check_views(output: Str, pages: Size, assistants: Size) -> Size {
 
 fn Transcript.read_update(edit self, line: Str) {
   (name, update) = around(line, " starts ")
+  number = around(update, ":").0
+
+  // A number is used again only to repeat an update that was given up.
+  if @given_up.swap_remove("{name}: {number}") {
+    expect @stored.has("{name} at {update}")
+    return
+  }
+
+  expect not @stored.any((entry, _) => entry.starts_with("{name} at {number}:"))
   @stored["{name} at {update}"] = @views.last_where(view => view.desk == name) else panic("no view")
+}
+
+fn Transcript.read_give_up(edit self, line: Str) {
+  (name, wait) = around(line, " gives up ")
+  @given_up.add("{name}: {wait}")
 }
 
 fn Transcript.read_state(edit self, lines: [Str]) {
@@ -75,6 +91,7 @@ fn Transcript.read_view(edit self, lines: [Str]) {
   }
 
   expect view.entries.all(entry => version_in(entry) == 0 or @stored.has(entry))
+  expect not @given_up.has("{desk}: the view asked for at step {asked_at}")
   @check_pages(view)
   @check_instant(view)
   if reason_size == 1 { check_match(view) } else { @check_loan(view) }
