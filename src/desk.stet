@@ -112,6 +112,17 @@ pub fn Desk.publish(edit self, progress: Progress) -> Record? {
 // Starts the missing update again, just as it was. Returns none unless it has this progress. Any
 // other update would share its version, or undo work that another desk may yet see and rely on.
 pub fn Desk.repeat(edit self, progress: Progress) -> Record? {
+  claim @follows(old self)
+  claim if result is some(record) {
+    old @task is :viewed(_) and @task == :writing(record)
+  } else {
+    self == old self
+  }
+
+  claim every past: History {
+    if (old self).is_sound(past) { @is_sound(past) }
+  }
+
   record = copy try @missing_update()
   if record.entry.progress != progress { return none }
   @given_up = none
@@ -121,9 +132,33 @@ pub fn Desk.repeat(edit self, progress: Progress) -> Record? {
 
 // Stops waiting. Returns none if the desk is down, or isn't waiting.
 pub fn Desk.give_up(edit self) -> Wait? {
+  claim @follows(old self)
+  claim if (old self).is_waiting() {
+    result is not none and @task is :idle
+  } else {
+    result is none and self == old self
+  }
+
+  claim every past: History {
+    if past.only_advances()
+        and past.now() >= 0
+        and (old self).is_sound(past)
+        and (past.has_given_up_update or result is not some(:update(_))) {
+      @is_sound(past)
+    }
+  }
+
   wait: Wait = match @task {
     :collecting(scan) | :writing_back(scan) => :view(scan.requested_at)
     :writing(record) => {
+      prove every past: History {
+        if past.only_advances() and past.now() >= 0 and @is_sound(past) {
+          past.is_made(past.now(), @id, record.entry.version - 1)
+        }
+      } by {
+        previous_update_is_made(past, record)
+      }
+
       @given_up = record
       :update(record.entry.version)
     }

@@ -127,10 +127,11 @@ pub proof fn a_view_was_taken_as_it_says(studio: Studio, glance: Glance) {
 pub proof fn a_waiting_desk_needs_few_answers(studio: Studio, id: Size) {
   require id < studio.desks.size, studio.desks[id].is_waiting()
   claim if studio.desks[id].task is :collecting(scan) | :writing_back(scan) {
-    scan.collects.size <= studio.past.assistants() + 1
+    scan.collects.size <= studio.past.assistants() + 1 + studio.past.extra_collects()
   }
 
-  claim 1
+  // Each extra collect, with its write-back, lets the count fall that much further.
+  claim 1 - 2 * studio.past.extra_collects() * (studio.nodes.size / 2 + 1)
     <= studio.desks[id].answers_needed()
     <= (2 * studio.past.assistants() + 3) * (studio.nodes.size / 2 + 1)
 }
@@ -151,7 +152,7 @@ pub proof fn a_live_node_can_answer(studio: Studio, id: Size) {
 // Busy assistants can only make a reader collect again so many times.
 pub proof fn a_view_takes_few_collects(studio: Studio, glance: Glance) {
   require studio.glances.has(glance)
-  claim glance.collects.size <= glance.view.entries.size + 2
+  claim glance.collects.size <= glance.view.entries.size + 2 + studio.past.extra_collects()
 }
 
 proof fn later_is_newer(studio: Studio, later: Glance, earlier: Glance) {

@@ -8,10 +8,20 @@ pub spec data History {
   node_count: Int,
   moments: List<List<Node>>,      // The nodes after each step, from step 0.
   published: List<List<Record>>,  // By assistant, and then by version.
+  has_given_up_update: Bool = false,
 }
 
 pub spec fn History.now(self) -> Int { @moments.size - 1 }
 pub spec fn History.assistants(self) -> Int { @published.size }
+
+// How many of an assistant's updates may be published, but not yet made, when they ask for the view
+// for the next.
+pub spec fn History.lag(self) -> Int { Int(@has_given_up_update) }
+
+// A given-up update can cost a request one more collect for each assistant.
+pub spec fn History.extra_collects(self) -> Int {
+  if @has_given_up_update { @assistants() } else { 0 }
+}
 
 // The version of an assistant's record that a node held after a step.
 pub spec fn History.held(self, step: Int, node: Int, assistant: Int) -> Int {
@@ -68,7 +78,8 @@ pub spec fn History.is_true_view(self, view: View) -> Bool {
     }
 }
 
-// The owner published this record, and only started on its view once the previous update was made.
+// The owner published this record, and only started on its view once the previous update was made,
+// or else the one before that, if the previous may have been given up.
 pub spec fn History.is_true_record(self, record: Record) -> Bool {
   opaque
   @was_published(record.owner, record.entry)
@@ -76,7 +87,7 @@ pub spec fn History.is_true_record(self, record: Record) -> Bool {
     and match record.view {
       none => record.entry.version == 0
       some(view) => @is_true_view(view)
-        and @is_made(view.started_at, record.owner, record.entry.version - 1)
+        and @is_made(view.started_at, record.owner, record.entry.version - 1 - @lag())
         and view.entries.get(record.owner)?.version == record.entry.version - 1
     }
 }
@@ -111,6 +122,7 @@ pub spec fn History.is_covered(self, step: Int, node: Int, records: [Record]) ->
 pub spec fn History.extends(self, past: History) -> Bool {
   @node_count == past.node_count
     and past.moments.is_prefix_of(@moments)
+    and past.lag() <= @lag()
     and @assistants() == past.assistants()
     and every assistant, updates in past.published { updates.is_prefix_of(@published[assistant]) }
 }
@@ -126,6 +138,10 @@ pub spec fn History.with_moment(self, nodes: [Node]) -> History {
 pub spec fn History.with_update(self, record: Record) -> History {
   earlier = @published.get(record.owner) else return self
   History { ..self, published: @published.with_item_at(record.owner, earlier + [record]) }
+}
+
+pub spec fn History.with_given_up_update(self) -> History {
+  History { ..self, has_given_up_update: true }
 }
 
 pub spec fn is_majority(answered: [Bool]) -> Bool {

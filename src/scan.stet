@@ -72,9 +72,21 @@ pub fn Scan.finish_collect(edit self, now: Step) -> Glance? {
   }
 
   lender = @lender() else {
-    prove if is_advancing(old @collects, @newest) { is_advancing(@collects, @newest) } by {
+    prove every past: History {
+      if (old self).can_finish(past, now) { @is_writing_back(past) }
+    } by {
+      // Any assistant who was further on would have had a view to lend.
+      prove every assistant, record in @newest {
+        record.entry.version <= @collects[0][assistant] + 1 + past.lag()
+      } by {
+        if record.entry.version > @collects[0][assistant] + 1 + past.lag() {
+          lent_view_is_recent(past, @requested_at, @collects[0][assistant], record)
+        }
+      }
+
+      moves_are_few(past, @collects[0], versions(@newest))
       if (old @collects).last() is some(previous) {
-        a_change_is_a_new_mover(@collects[0], previous, versions(@newest))
+        a_change_is_a_new_move(@collects[0], previous, versions(@newest))
       }
     }
 
@@ -82,14 +94,6 @@ pub fn Scan.finish_collect(edit self, now: Step) -> Glance? {
   }
 
   view = @newest[lender].view else panic("every update carries a view")
-  prove every past: History {
-    if (old self).can_finish(past, now) {
-      past.is_true_view(view) and @requested_at < view.started_at
-    }
-  } by {
-    lent_view_is_recent(past, @requested_at, @collects[0][lender], @newest[lender])
-  }
-
   @glance(view, :borrowed_from(lender), now)
 }
 

@@ -146,6 +146,8 @@ pub fn Studio.step(edit self, action: Action) -> Event? {
       (old @past).published
     }
 
+  claim @past.has_given_up_update
+    == ((old @past).has_given_up_update or result is some(:gave_up(_, :update(_))))
   claim if result is some(:published(record)) {
     action == :publish(record.owner, record.entry.progress)
       and (old @desks)[record.owner].task is :viewed(view)
@@ -168,9 +170,9 @@ pub fn Studio.step(edit self, action: Action) -> Event? {
     @desks[id] == before or (old self).actor(action) == :desk(id)
   }
 
-  // Nothing but its own crash sets a waiting desk back, or drops its request.
+  // Nothing but its own crash or giving up sets a waiting desk back, or drops its request.
   claim @desks.size == old @desks.size and every id, before in old @desks {
-    if before.is_waiting() and action != :crash(:desk(id)) {
+    if before.is_waiting() and action != :crash(:desk(id)) and action != :give_up(id) {
       ends_wait(result, before) or @desks[id].is_nearer(before) or @desks[id].is_still_at(before)
     }
   }
@@ -270,7 +272,16 @@ fn Studio.publish(edit self, desk: Size, progress: Progress) -> Event? {
   :published(record)
 }
 
-fn Studio.give_up(edit self, desk: Size) -> Event? { :gave_up(desk, try @desks[desk].give_up()) }
+fn Studio.give_up(edit self, desk: Size) -> Event? {
+  if @desks[desk].task is :writing(_) {
+    proof update_is_given_up(@past, @nodes, @desks, @in_flight)
+    @past = proof_only(@past.with_given_up_update())
+  }
+
+  wait = try @desks[desk].give_up()
+  proof messages_stay_sound(@past, @past, old @desks, @desks, @in_flight)
+  :gave_up(desk, wait)
+}
 
 fn Studio.crash(edit self, machine: Machine) -> Event? {
   was_up = match machine {

@@ -2,31 +2,45 @@
 part of desk
 
 pub spec fn Desk.is_sound(self, past: History) -> Bool {
-  @assistants == past.assistants() and @answered.size == past.node_count and match @task {
-    :idle | :down(none) => @is_settled(past, past.now())
-    :viewed(view) => past.is_true_view(view) and @is_settled(past, view.started_at)
-    :down(some(record)) => @is_last_update(past, record)
-    :writing(record) => @is_last_update(past, record) and @has_stored(past, [record])
-    :writing_back(scan) => scan.is_writing_back(past)
-      and scan.desk == @id
-      and @is_settled(past, scan.requested_at)
-      and @has_stored(past, scan.newest)
-    :collecting(scan) => scan.is_collecting(past)
-      and scan.desk == @id
-      and @is_settled(past, scan.requested_at)
-      and @has_collected(past, scan)
-  }
+  @assistants == past.assistants()
+    and @answered.size == past.node_count
+    and @knows_given_up(past)
+    and match @task {
+      :idle | :down(none) => @is_settled(past, past.now())
+      :viewed(view) => past.is_true_view(view) and @is_settled(past, view.started_at)
+      :down(some(record)) => @is_last_update(past, record)
+      :writing(record) => @is_last_update(past, record) and @has_stored(past, [record])
+      :writing_back(scan) => scan.is_writing_back(past)
+        and scan.desk == @id
+        and @is_settled(past, scan.requested_at)
+        and @has_stored(past, scan.newest)
+      :collecting(scan) => scan.is_collecting(past)
+        and scan.desk == @id
+        and @is_settled(past, scan.requested_at)
+        and @has_collected(past, scan)
+    }
 }
 
-// If this is an assistant's desk, its last update was made by that step.
+// An update that's kept as given up is the desk's last, and isn't being written.
+spec fn Desk.knows_given_up(self, past: History) -> Bool {
+  record = @given_up else return true
+  past.has_given_up_update
+    and @is_last_update(past, record)
+    and @task is not :writing(_) | :down(some(_))
+}
+
+// If this is an assistant's desk, its last update was made by that step, or the one before if the
+// last was given up.
 spec fn Desk.is_settled(self, past: History, step: Int) -> Bool {
-  @id >= past.assistants() or past.is_made(step, @id, past.published[@id].size - 1)
+  @id >= past.assistants()
+    or past.is_made(step, @id, past.published[@id].size - 1 - Int(@given_up is not none))
 }
 
 spec fn Desk.is_last_update(self, past: History, record: Record) -> Bool {
   record.owner == @id
     and @id < past.assistants()
     and past.is_true_record(record)
+    and record.view is not none
     and record.entry.version == past.published[@id].size - 1
 }
 
@@ -157,6 +171,8 @@ proof fn update_is_true(past: History, desk: Desk, view: View, record: Record) {
     desk.id < past.assistants(),
     record.view is some(own) and own.value == view
   require desk.id < view.entries.size, record.entry.version == view.entries[desk.id].version + 1
+  require desk.knows_given_up(past),
+    if desk.given_up is some(last) { last.entry.version < record.entry.version }
   claim desk.is_last_update(past.with_update(record), record)
 
   last = past.published[desk.id].size - 1
@@ -164,6 +180,29 @@ proof fn update_is_true(past: History, desk: Desk, view: View, record: Record) {
     history.made_stays_made(
       past, view.started_at, view.instant, desk.id, last, record.entry.version,
     )
+  }
+
+  history.made_stays_made(
+    past,
+    view.started_at,
+    view.started_at,
+    desk.id,
+    last - Int(desk.given_up is not none),
+    last - past.lag(),
+  )
+}
+
+// An update's view has the one before it, which was therefore made.
+proof fn previous_update_is_made(past: History, record: Record) {
+  require past.only_advances(),
+    past.is_true_record(record),
+    past.now() >= 0,
+    record.view is not none
+  claim past.is_made(past.now(), record.owner, record.entry.version - 1)
+
+  if record.view is some(view) {
+    previous = record.entry.version - 1
+    history.made_stays_made(past, view.instant, past.now(), record.owner, previous, previous)
   }
 }
 

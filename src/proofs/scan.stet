@@ -6,7 +6,7 @@ pub spec fn Glance.is_justified(self, past: History) -> Bool {
   past.is_true_view(@view)
     and @requested_at <= @view.started_at
     and @view.finished_at <= @returned_at <= past.now()
-    and @collects.size <= past.assistants() + 2
+    and @collects.size <= past.assistants() + 2 + past.extra_collects()
     and @has_true_reason(past)
 }
 
@@ -26,29 +26,31 @@ spec fn Glance.has_true_reason(self, past: History) -> Bool {
   }
 }
 
-// Each collect after the first has found one more assistant's update, and nobody has made two.
-pub spec fn is_advancing(collects: [List<Size>], newest: [Record]) -> Bool {
+// Each collect after the first has found one more update, and nobody has made more than `most`.
+pub spec fn is_advancing(collects: [List<Size>], newest: [Record], most: Int) -> Bool {
   last = collects.last() else return true
   first = collects[0]
   first.size == last.size == newest.size
-    and collects.size <= 1 + count_moved(first, last)
+    and collects.size <= 1 + count_moves(first, last)
     and every assistant, record in newest {
       first[assistant] <= last[assistant] <= record.entry.version
+        and last[assistant] <= first[assistant] + most
     }
 }
 
-spec fn count_moved(first: [Size], last: [Size]) -> Int {
-  claim 0 <= result <= first.size
+spec fn count_moves(first: [Size], last: [Size]) -> Int {
+  claim result >= 0
 
   if first.size == 0 or last.size != first.size { return 0 }
   end = first.size - 1
-  count_moved(first[..end], last[..end]) + Int(first[end] < last[end])
+  count_moves(first[..end], last[..end]) + max(last[end] - first[end], 0)
 }
 
 // The first collect missed no update that was made by the time of the request.
 spec fn Scan.is_sound(self, past: History) -> Bool {
   past.is_full_set(@newest)
-    and is_advancing(@collects, @newest)
+    and is_advancing(@collects, @newest, 1 + past.lag())
+    and @collects.size <= past.assistants() + 1 + past.extra_collects()
     and @requested_at <= @collect_started_at <= past.now()
     and (every found in @collects { found.size == past.assistants() })
     and if @collects.size == 0 {
@@ -85,11 +87,11 @@ spec fn Scan.can_finish(self, past: History, now: Step) -> Bool {
   past.only_advances() and past.now() == now and @is_collecting(past) and @misses_nothing(past)
 }
 
-// The update before the lender's wasn't made at the request, but was when the lent view started.
+// The update after the first collect's wasn't made at the request, but was when this view started.
 proof fn lent_view_is_recent(past: History, requested_at: Int, first: Int, record: Record) {
   require past.only_advances(), past.is_true_record(record), 0 <= requested_at <= past.now()
   require not past.is_made(requested_at, record.owner, first + 1)
-  require 0 <= first <= record.entry.version - 2
+  require 0 <= first <= record.entry.version - 2 - past.lag()
   claim record.view is some(view) and past.is_true_view(view) and requested_at < view.started_at
 
   if record.view is some(view) and view.started_at <= requested_at {
@@ -98,19 +100,31 @@ proof fn lent_view_is_recent(past: History, requested_at: Int, first: Int, recor
       view.started_at,
       requested_at,
       record.owner,
-      record.entry.version - 1,
+      record.entry.version - 1 - past.lag(),
       first + 1,
     )
   }
 }
 
-proof fn a_change_is_a_new_mover(first: [Size], previous: [Size], found: [Size]) {
+proof fn a_change_is_a_new_move(first: [Size], previous: [Size], found: [Size]) {
   require first.size == previous.size == found.size
-  require every at in 0..first.size { first[at] <= previous[at] <= found[at] <= first[at] + 1 }
-  claim count_moved(first, found) >= count_moved(first, previous) + Int(found != previous)
+  require every at in 0..first.size { first[at] <= previous[at] <= found[at] }
+  claim count_moves(first, found) >= count_moves(first, previous) + Int(found != previous)
 
   if first.size > 0 {
     end = first.size - 1
-    a_change_is_a_new_mover(first[..end], previous[..end], found[..end])
+    a_change_is_a_new_move(first[..end], previous[..end], found[..end])
+  }
+}
+
+proof fn moves_are_few(past: History, first: [Size], last: [Size]) {
+  require first.size == last.size
+  require every at in 0..first.size { last[at] <= first[at] + 1 + past.lag() }
+  claim count_moves(first, last)
+    <= if past.has_given_up_update { 2 * first.size } else { first.size }
+
+  if first.size > 0 {
+    end = first.size - 1
+    moves_are_few(past, first[..end], last[..end])
   }
 }

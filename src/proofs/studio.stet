@@ -166,6 +166,26 @@ proof fn time_passes(
   prove every each in desks { each.is_sound(later) } by { desk_stays_sound(past, later, each) }
 }
 
+proof fn update_is_given_up(
+  past: History,
+  nodes: [Node],
+  desks: [Desk],
+  in_flight: Map<MessageId, Message>,
+) {
+  require nodes_are_sound(past, nodes),
+    desks_are_sound(past, desks),
+    all_are_sound(past, desks, in_flight)
+  claim past.with_given_up_update().extends(past),
+    nodes_are_sound(past.with_given_up_update(), nodes)
+  claim desks_are_sound(past.with_given_up_update(), desks),
+    all_are_sound(past.with_given_up_update(), desks, in_flight)
+
+  later = past.with_given_up_update()
+  prove later.extends(past)
+  prove nodes_are_sound(later, nodes)
+  prove every each in desks { each.is_sound(later) } by { desk_stays_sound(past, later, each) }
+}
+
 proof fn sorted_holders(held: [Size], at: Size) {
   require held.is_sorted(), at < held.size
   claim held.count(version => version >= held[at]) >= held.size - at

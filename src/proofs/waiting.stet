@@ -6,7 +6,8 @@ pub spec fn Desk.is_waiting(self) -> Bool {
   @task is :collecting(_) | :writing_back(_) | :writing(_)
 }
 
-// The most answers that it may still need, whatever the other desks do.
+// The most answers that it may still need, whatever the other desks do, short of giving up an
+// update. After that it may need `History.extra_collects` more, and then this goes below zero.
 pub spec fn Desk.answers_needed(self) -> Int {
   @rounds_left() * (@answered.size / 2 + 1) - @answers
 }
