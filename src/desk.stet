@@ -134,7 +134,7 @@ pub fn Desk.repeat(edit self, progress: Progress) -> Record? {
 pub fn Desk.give_up(edit self) -> Wait? {
   claim @follows(old self)
   claim if (old self).is_waiting() {
-    result is not none and @task is :idle
+    result is some(given) and (old self).waits_for(given) and @task is :idle
   } else {
     result is none and self == old self
   }

@@ -6,7 +6,7 @@ import ./node { Node }
 import ./pages { Chapter }
 import ./records { View }
 import ./scan { Glance }
-import ./studio { Finish, Studio }
+import ./studio { Finish, GiveUp, Studio }
 
 spec fn is_at_least_as_new(newer: View, older: View) -> Bool {
   newer.entries.size == older.entries.size and every assistant, entry in older.entries {
@@ -71,6 +71,12 @@ pub proof fn a_view_is_taken_during_its_request(studio: Studio, glance: Glance) 
     <= glance.view.started_at
     <= glance.view.finished_at
     <= glance.returned_at
+}
+
+// Once a desk has given up, it gets no view that it asked for before then.
+pub proof fn a_given_up_request_gets_no_view(studio: Studio, give_up: GiveUp, glance: Glance) {
+  require studio.give_ups.has(give_up), studio.glances.has(glance), glance.desk == give_up.desk
+  claim not (glance.requested_at < give_up.step < glance.returned_at)
 }
 
 // Every page of the chapter is in a pile on somebody's list, and no other page is. The simulator

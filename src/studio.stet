@@ -38,6 +38,7 @@ pub type Event =
   | restarted(Machine)
 
 pub data Finish { step: Step, record: Record }
+pub data GiveUp { step: Step, desk: Size }
 
 pub type Studio {
   pub readonly now: Step,
@@ -49,6 +50,7 @@ pub type Studio {
   pub readonly past: ProofOnly<History>,
   pub readonly glances: ProofOnly<List<Glance>> = proof_only([]),
   pub readonly finishes: ProofOnly<List<Finish>> = proof_only([]),
+  pub readonly give_ups: ProofOnly<List<GiveUp>> = proof_only([]),
 }
   claim @past.now() == @now and nodes_are_sound(@past, @nodes)
   claim @past.has_true_updates()
@@ -59,6 +61,7 @@ pub type Studio {
   claim every glance in @glances { glance.is_justified(@past) }
   claim every finish in @finishes { finish.is_sound(@past) }
   claim views_were_taken(@past, @desks, @glances)
+  claim every give_up in @give_ups { give_up.is_final(@now, @desks, @glances) }
 
 pub fn Studio.new(nodes: Size, assistants: Size, readers: Size) -> Studio {
   require nodes >= 1
@@ -139,6 +142,9 @@ pub fn Studio.step(edit self, action: Action) -> Event? {
   claim @finishes
     == old @finishes
       + if result is some(:finished(record)) { [Finish { step: @now, record }] } else { [] }
+  claim @give_ups
+    == old @give_ups
+      + if result is some(:gave_up(desk, _)) { [GiveUp { step: @now, desk }] } else { [] }
   claim @past.published
     == if result is some(:published(record)) {
       (old @past).with_update(record).published
@@ -160,6 +166,27 @@ pub fn Studio.step(edit self, action: Action) -> Event? {
 
   claim if result is some(:asked(desk)) { @desks[desk].requested_at() == @now }
   claim if result is some(:returned(glance)) { glance.returned_at == @now }
+
+  // A desk can give up just when it's waiting, and is then idle. Nothing else changes, and no
+  // message is sent or called back.
+  claim if action is :give_up(desk) {
+    before = (old @desks)[desk]
+    if before.is_waiting() {
+      result is some(:gave_up(id, wait))
+        and id == desk
+        and before.waits_for(wait)
+        and @desks[desk].task is :idle
+    } else {
+      result is none and @desks[desk] == before
+    }
+  }
+
+  claim if action is :give_up(desk) {
+    @nodes == old @nodes
+      and @in_flight == old @in_flight
+      and @sent == old @sent
+      and every id, before in old @desks { id == desk or @desks[id] == before }
+  }
 
   // No machine changes but the actor, so the simulator and the audit need look at no other.
   claim @nodes.size == old @nodes.size and every at, before in old @nodes {
@@ -280,6 +307,7 @@ fn Studio.give_up(edit self, desk: Size) -> Event? {
 
   wait = try @desks[desk].give_up()
   proof messages_stay_sound(@past, @past, old @desks, @desks, @in_flight)
+  @give_ups = proof_only(@give_ups + [GiveUp { step: @now, desk }])
   :gave_up(desk, wait)
 }
 

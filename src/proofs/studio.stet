@@ -40,6 +40,17 @@ spec fn Finish.is_sound(self, past: History) -> Bool {
     and past.is_made(@step, @record.owner, @record.entry.version)
 }
 
+// Each of the desk's views was returned by then or asked for since, and so is any that's on its
+// way.
+spec fn GiveUp.is_final(self, now: Int, desks: [Desk], glances: [Glance]) -> Bool {
+  @step <= now
+    and @desk < desks.size
+    and (if desks[@desk].requested_at() is some(requested_at) { @step <= requested_at })
+    and every glance in glances {
+      glance.desk != @desk or glance.returned_at <= @step or @step <= glance.requested_at
+    }
+}
+
 // The event gives the desk what it was waiting for.
 spec fn ends_wait(event: Event?, desk: Desk) -> Bool {
   match event {

@@ -6,6 +6,13 @@ pub spec fn Desk.is_waiting(self) -> Bool {
   @task is :collecting(_) | :writing_back(_) | :writing(_)
 }
 
+pub spec fn Desk.waits_for(self, wait: Wait) -> Bool {
+  match wait {
+    :view(requested_at) => @requested_at() == requested_at
+    :update(version) => @task is :writing(record) and record.entry.version == version
+  }
+}
+
 // The most answers that it may still need, whatever the other desks do, short of giving up an
 // update. After that it may need `History.extra_collects` more, and then this goes below zero.
 pub spec fn Desk.answers_needed(self) -> Int {
