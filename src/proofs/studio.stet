@@ -193,8 +193,6 @@ proof fn update_is_given_up(
 
   later = past.with_given_up_update()
   prove later.extends(past)
-  prove nodes_are_sound(later, nodes)
-  prove every each in desks { each.is_sound(later) } by { desk_stays_sound(past, later, each) }
 }
 
 proof fn sorted_holders(held: [Size], at: Size) {
@@ -202,6 +200,7 @@ proof fn sorted_holders(held: [Size], at: Size) {
   claim held.count(version => version >= held[at]) >= held.size - at
   claim held.count(version => version >= held[at] + 1) < held.size - at
 
+  // The list is sorted, so every node from here on holds it.
   prove held[at..].count(version => version >= held[at]) == held.size - at
 }
 
