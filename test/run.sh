@@ -49,3 +49,15 @@ timeout 60 "$PROGRAM" --nodes 200001 --script wide.txt > wide \
 expect_text wide 'Node 100001 holds (1 0 0).'
 expect_text wide 'Node 100002 holds (0 0 0).'
 expect_text wide 'A majority holds (1 0 0).'
+
+# Each of 50,000 updates is given up and repeated, and the simulator gets all the stale requests.
+awk 'BEGIN {
+  start = "Aki asks\nAki finishes on 2 3\nAki inks\n"
+  lines = start "Aki sends to 1\nAki gives up\n" start "Aki finishes"
+  for (page = 0; page < 50000; page++) print lines
+  print "play"
+}' > slow.txt
+timeout 60 "$PROGRAM" --quiet --pages 50000 --assistants 1 --nodes 3 --script slow.txt > slow \
+  || echo 'It failed or timed out.' > slow
+expect_text slow 'The chapter is finished.'
+expect_text slow 'Updates: 250000.'
