@@ -70,12 +70,18 @@ Desks are named as they're printed, such as `Aki`, `Reader 1` and `Assistant 9`.
 | `Aki sends to 1 3` | The same, but the replies are held back. |
 | `Aki hears from 1 3` | The oldest held reply from each node arrives, however stale, and whoever has crashed since. |
 | `Aki finishes on 2 3` | The waiting desk keeps reaching the first of these that's up and hasn't had its current request, until it has its view or finishes its update. If there's none, it stays waiting. `Aki finishes` lists every node. |
+| `Aki gives up` | The waiting desk stops waiting for its view or its update, and sends nothing. It has no view, and is free to ask again. |
 | `show` | Prints the updates that each node holds, the newest that a majority holds or has passed, and each desk that's down or waiting. `--quiet` hides it. |
 | `play` | As the last sentence, hands everything to the simulator, which restarts whatever is down, and finishes the chapter under the seed and the fault options. |
 
-Asking, starting an update, a crash, a restart, and the arrival of a request or a reply each take one
-step. Messages are counted when they're sent. Those that never arrive are kept for `play`, so a
-script's memory grows with its length.
+Asking, starting an update, giving up, a crash, a restart, and the arrival of a request or a reply
+each take one step. Messages are counted when they're sent. Those that never arrive are kept for
+`play`, so a script's memory grows with its length.
+
+What's given up isn't counted in the summary, and a restart doesn't resume it. Its held replies can
+still be heard, but count for nothing. The simulator itself never gives up. Nothing is called back,
+so a given-up update may still turn up in anyone's view. While its assistant's own view lacks it,
+the only update that they can start is the same one again, since another could lose a page.
 
 A line that isn't understood, or names a desk or a node that the studio lacks, is refused before
 anything is printed. So are a file that can't be read, and `--dead-nodes` above 0. A line that can't
@@ -90,7 +96,8 @@ Dolev.
 - **A collect** takes the newest records from a majority, and writes them back to a majority before
   the next collect starts (src/desk.stet).
 - **A view** comes from two collects in a row that match. If an assistant is found two updates past
-  the first collect, the view that's stored in that update is borrowed instead (src/scan.stet).
+  the first collect, the view that's stored in that update is borrowed instead (src/scan.stet). It's
+  passed over if it was asked for before this request, which takes a given-up update.
 - **An update** is a view, and then a write of the new record, with that view, to a majority. After
   a crash, an assistant finishes an interrupted write before anything else (src/desk.stet).
 
@@ -101,8 +108,8 @@ src/simulator.stet chooses them from the seed. A run with no script is just `pla
 ## What's proved
 
 These hold for any number of pages, nodes, assistants and readers, in any order of events, with any
-crashes and any lost or repeated messages, and so under any script. A crash is assumed to spare the
-disk. They're stated in src/guarantees.stet, unless another file is named.
+crashes, any giving up and any lost or repeated messages, and so under any script. A crash is assumed
+to spare the disk. They're stated in src/guarantees.stet, unless another file is named.
 
 **Views**
 
@@ -129,10 +136,13 @@ Putting these into words is only tested.
 
 **Waiting**
 
-- A request makes at most two collects more than there are assistants, and that's as true of one
-  that's still waiting as of one that was answered.
-- A waiting desk needs at most (2 × assistants + 3) × (nodes in a majority) more answers. Nothing but
-  its own crash can set it back, or end its wait with no result (`Studio.step`).
+- A request makes at most two collects more than there are assistants, unless an update has been
+  given up. That's as true of one that's still waiting as of one that was answered.
+- A waiting desk needs at most (2 × assistants + 3) × (nodes in a majority) more answers, with the
+  same exception. Nothing but its own crash or giving up can set it back, or end its wait with no
+  result (`Studio.step`).
+- Once any update has been given up, those limits are 2 × assistants + 2 collects, and
+  (4 × assistants + 3) × (nodes in a majority) answers.
 - While a majority of the nodes are up, one of those has yet to answer it. A resend asks that node,
   the node replies when the request arrives, and the reply leaves the desk needing fewer answers, or
   ends its wait (`Studio.step`).
@@ -140,6 +150,14 @@ Putting these into words is only tested.
 So neither busy assistants nor a dead minority can hold a desk up forever, if it stays up, keeps
 resending, and its messages sometimes get through. That the simulator sees to those is only tested.
 A script needn't, and may leave a desk waiting.
+
+**Giving up**
+
+- A request that's given up never gets a view, however late its replies come.
+- Giving up changes no node, no other desk and no message. It leaves a waiting desk up, with no view
+  and nothing to wait for, and does nothing to one that isn't waiting (`Studio.step`).
+
+That a restart doesn't resume a given-up update, and that it can be repeated, are only tested.
 
 **Scripts**
 
@@ -162,8 +180,8 @@ A script needn't, and may leave a desk waiting.
 - The printed text is only tested. One test reads whole runs back, and checks each view's pages and
   reason from the text alone (src/transcript.tests).
 - Reading a script, the text of `show`, and the handover at `play` are only tested. One test draws
-  scripts at random, compares their printed views with `show`, and plays each to the end
-  (src/director.tests).
+  scripts at random, with and without giving up, compares their printed views with `show`, and plays
+  each to the end (src/director.tests).
 - The options, the rates of the faults, that dead nodes stay down, who tones which batch, the
   summary's counts and exit codes 0, 2 and 3 are only tested.
 - That a step takes about as long however many pages, readers or nodes there are is only tested
