@@ -108,44 +108,49 @@ src/simulator.stet chooses them from the seed. A run with no script is just `pla
 ## What's proved
 
 These hold for any number of pages, nodes, assistants and readers, in any order of events, with any
-crashes, any giving up and any lost or repeated messages, and so under any script. A crash is assumed
-to spare the disk. They're stated in src/guarantees.stet, unless another file is named.
+crashes, any giving up and any lost or repeated messages, and so under any script. They're stated in
+src/guarantees.stet, unless another file is named. They rest on two assumptions:
+
+- A crash spares the disk. That's also where a desk keeps an update that it gave up, so that its
+  next one can't contradict it.
+- The desks share one clock, the step. A borrower reads it to pass over a view that's too old, which
+  can happen once an update has been given up. Nothing is proved of desks whose clocks differ.
+
+The proofs cover what goes into each view, its reason and `show`. Putting those into words is only
+tested.
 
 **Views**
 
 - Every view is how the desks stood at one instant during its request. An update counts from when a
-  majority of the nodes hold it, or a later one.
+  majority of the nodes hold it or a later one, even if it was given up.
 - Every view has exactly the updates that `show` works out as the majority's at that instant.
-  Writing those out as text is only tested.
 - Of any two views, one is at least as new for every assistant.
 - A view includes every update that finished before it was requested.
 - A view, borrowed or not, was taken entirely during the request that it answers.
-- No view loses a page. Each of the chapter's pages is in a pile on somebody's list, and no other
-  page is. That needs the assistants to keep to their chores, which is proved of the simulator and
-  of scripts, so it holds of every view that the command prints (src/main.stet). The proof ends at
-  each pile's first and last page. Writing those out as text is only tested.
+- No view that the command prints loses a page. Each of the chapter's pages is on somebody's list,
+  and no other page is (src/main.stet).
 
 **The reason that comes with a view**
 
-- If it isn't borrowed, the last two collects match, and are the view.
-- If it is, the lender went up by at least two from the first collect to the last, and stored this
-  view in the update that the last one found.
-- The desk that's named as having taken it returned it as its own, over the steps that are given.
-
-Putting these into words is only tested.
+- If the view isn't borrowed, the last two collects match, and are the view.
+- If it's borrowed, the last collect found the lender at least two updates past the first collect,
+  and the view is the one stored in the update that it found.
+- The desk that's named as having taken the view really took it, in the steps that are given.
 
 **Waiting**
 
-- A request makes at most two collects more than there are assistants, unless an update has been
-  given up. That's as true of one that's still waiting as of one that was answered.
-- A waiting desk needs at most (2 × assistants + 3) × (nodes in a majority) more answers, with the
-  same exception. Nothing but its own crash or giving up can set it back, or end its wait with no
-  result (`Studio.step`).
-- Once any update has been given up, those limits are 2 × assistants + 2 collects, and
-  (4 × assistants + 3) × (nodes in a majority) answers.
-- While a majority of the nodes are up, one of those has yet to answer it. A resend asks that node,
-  the node replies when the request arrives, and the reply leaves the desk needing fewer answers, or
-  ends its wait (`Studio.step`).
+- A desk's wait has these limits, however busy the assistants are. An answer is a node's first reply
+  to a collect, a write-back or an update, and a majority is the fewest nodes that make one.
+
+  | At most | Until anyone gives up an update | From then on |
+  |-|-|-|
+  | Collects for one view | assistants + 2 | 2 × assistants + 2 |
+  | Answers needed | (2 × assistants + 3) × majority | (4 × assistants + 3) × majority |
+
+- Only a desk's own crash or giving up can undo its progress, or end its wait with no result
+  (src/studio.stet).
+- While a majority of the nodes are up, a waiting desk can always get one more answer. Some node
+  that's up has yet to answer, a resend asks it, and its reply counts (src/studio.stet).
 
 So neither busy assistants nor a dead minority can hold a desk up forever, if it stays up, keeps
 resending, and its messages sometimes get through. That the simulator sees to those is only tested.
@@ -155,7 +160,7 @@ A script needn't, and may leave a desk waiting.
 
 - A request that's given up never gets a view, however late its replies come.
 - Giving up changes no node, no other desk and no message. It leaves a waiting desk up, with no view
-  and nothing to wait for, and does nothing to one that isn't waiting (`Studio.step`).
+  and nothing to wait for, and does nothing to one that isn't waiting (src/studio.stet).
 
 That a restart doesn't resume a given-up update, and that it can be repeated, are only tested.
 
@@ -166,9 +171,10 @@ That a restart doesn't resume a given-up update, and that it can be repeated, ar
 
 **The audit and the exit code**
 
-- A step changes one machine at most (`Studio.step`). The audit is shown that machine and the event
-  of every step, and the summary is printed only if it has passed them all (src/director.stet). If
-  it fails one, the command reports an error and exits with 1 (src/main.stet).
+- A step changes one node or desk at most (src/studio.stet). The audit, which is described below, is
+  told which one, and what happened, at every step (src/director.stet).
+- The summary is printed only if the audit has passed every step. If it fails one, the command
+  reports an error and exits with 1 (src/main.stet).
 
 ## What's only checked or tested
 
