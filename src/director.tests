@@ -268,6 +268,41 @@ test "any script gives true views, and play then finishes the chapter" (
     == summary.views
 }
 
+// The lines that this desk might try next. A reader takes one round, and so is slow. An assistant
+// takes a view and starts an update, which is as likely as not to be given up on its way.
+fn draw_turn(edit rng: random.Rng, name: Str, is_reader: Bool) -> List<Text> {
+  pair = rng.sample(["1", "2", "3"], 2).join(" ")
+  if is_reader { return ["{name} asks", "{name} reaches {pair}"] }
+  var lines: List<Text> = ["{name} asks", "{name} finishes on {pair}", "{name} inks"]
+  if rng.below(4) > 0 { lines.push("{name} sends to {rng.between(1, 3)}") }
+  if rng.below(2) == 0 { lines.push("{name} gives up") }
+  if rng.below(4) == 0 { lines.append(["{name} crashes", "{name} restarts"]) }
+  lines + ["{name} finishes"]
+}
+
+// The scripts above seldom have a reader find an update that follows a given-up one.
+test "slow readers borrow just when the rule says, from assistants who often give up" (seed: u32) {
+  var rng = random.new(seed), output = List<Text>()
+  chapter = Chapter { pages: 100, assistants: rng.between(1, 3) }
+  settings = Settings { ..small, chapter, readers: 2 }
+  var director = Director { session: settings.new_session() }
+  for _ in 0..100 {
+    desk = rng.below(director.session.studio.desks.size)
+    turn = draw_turn(edit rng, director.name(desk), desk >= chapter.assistants)
+    for line in script.parse(settings, turn.join("\n")).lines {
+      director.follow(
+        line.sentence,
+        (_, step, event) => if words.describe(chapter, step, event) is some(text) {
+          output.push(text)
+        },
+        _ => {},
+      ) catch Refusal(_) {}
+    }
+  }
+
+  expect transcript.check_views(output.join("\n"), chapter.pages, chapter.assistants) > 0
+}
+
 test "a script stops just after the first view that breaks a rule" {
   var director = Director { session: small.new_session() }, views = 0
   for line in script_of(viewed).lines {

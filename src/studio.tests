@@ -1,7 +1,9 @@
 import random
 import ./audit { Audit }
+import ./desk { Task }
 import ./pages { Chapter }
 import ./samples { records_at }
+import ./scan { Scan }
 
 // The schedules that are written by hand have three nodes, one assistant and two readers.
 const assistant = 0
@@ -238,6 +240,50 @@ test "no view breaks a rule on an unkind schedule" (seed: u32, gives_up: Bool) {
   }
 
   expect views > 0
+}
+
+fn without_steps(view: View) -> Frozen<View> {
+  Frozen.of(View { ..view, started_at: 0, instant: 0, finished_at: 0 })
+}
+
+// All that a desk has decided, without the steps that explain it.
+fn task_without_steps(task: Task) -> Task {
+  match task {
+    :idle => :idle
+    :collecting(scan) => :collecting(scan_without_steps(scan))
+    :writing_back(scan) => :writing_back(scan_without_steps(scan))
+    :viewed(view) => :viewed(without_steps(view))
+    :writing(record) => :writing(record_without_steps(record))
+    :down(record) => :down(record.map(unfinished => record_without_steps(unfinished)))
+  }
+}
+
+fn record_without_steps(record: Record) -> Record {
+  Record { ..record, view: record.view.map(view => without_steps(view)) }
+}
+
+fn scan_without_steps(scan: Scan) -> Scan {
+  newest = scan.newest.map(record => record_without_steps(record))
+  Scan { ..scan, requested_at: 0, collect_started_at: 0, newest }
+}
+
+test "desks act just the same when the clock says anything at all" (seed: u32, gives_up: Bool) {
+  var rng = random.new(seed)
+  (nodes, assistants) = (rng.between(2, 4), rng.between(1, 3))
+  var studio = Studio(nodes, assistants, 2), twin = Studio(nodes, assistants, 2)
+  for _ in 0..200 {
+    desk = rng.below(studio.desks.size)
+    reachable = rng.sample(List.filled_by(nodes, node => Size(node)), rng.between(1, nodes))
+    for _ in 0..rng.below(if desk < assistants { 40 } else { 10 }) {
+      action = studio.unkind_action(edit rng, desk, reachable, gives_up)
+      twin.now = rng.below(studio.now + 1)
+      _ = studio.step(action)
+      _ = twin.step(action)
+      expect task_without_steps(twin.desks[desk].task)
+        == task_without_steps(studio.desks[desk].task)
+      expect twin.sent == studio.sent
+    }
+  }
 }
 
 test "the majority's update is the newest that more than half of the nodes hold or have passed" {

@@ -17,6 +17,7 @@ pub type Transcript {
   // For each entry that an update has given, the last view that its assistant got before it.
   stored: Map<Text, Printed> = Map(),
   given_up: Set<Text> = Set(),              // Each is like "Aki: update 2", until it starts again.
+  finished: Set<Text> = Set(),              // Each is like "Aki finishes update 2".
   majorities: Map<Int, List<Int>> = Map(),  // What `show` gave as the majority's, by step.
 }
 
@@ -37,6 +38,7 @@ pub fn check_views(output: Str, pages: Size, assistants: Size) -> Size {
   lines = output.lines().map(line => line.trim())
   for at, line in lines {
     if line.contains(" starts update ") { transcript.read_update(around(line, "  ").1) }
+    if line.contains(" finishes update ") { transcript.finished.add(around(line, "  ").1) }
     if line.contains(" gives up ") { transcript.read_give_up(around(line, "  ").1) }
     if line.contains(" gets the view ") { transcript.read_view(lines[at..]) }
     if line.ends_with("The studio now") { transcript.read_state(lines[at..]) }
@@ -94,6 +96,7 @@ fn Transcript.read_view(edit self, lines: [Str]) {
   expect not @given_up.has("{desk}: the view asked for at step {asked_at}")
   @check_pages(view)
   @check_instant(view)
+  @check_collects(view)
   if reason_size == 1 { check_match(view) } else { @check_loan(view) }
   @views.push(view)
 }
@@ -122,6 +125,27 @@ fn Transcript.check_instant(self, view: Printed) {
   if @majorities.get(instant) is some(majority) {
     expect view.entries.map(entry => version_in(entry)) == majority
   }
+}
+
+// The desk stopped at the first collect that gave it a view, and for the reason that's printed.
+fn Transcript.check_collects(self, view: Printed) {
+  last = view.collects.size - 1
+  for at in 1..last { expect @reason_to_stop(view, at) is none }
+  expect @reason_to_stop(view, last) is some(reason) and view.reason.starts_with(reason)
+}
+
+// How the reason begins, if the request ends at this collect.
+fn Transcript.reason_to_stop(self, view: Printed, at: Size) -> Text? {
+  if view.collects[at] == view.collects[at - 1] { return "The last two match" }
+  for column, found in view.collects[at] {
+    name = around(view.entries[column], " at update ").0
+    moves = found - view.collects[0][column]
+    if moves >= 3 or (moves == 2 and @finished.has("{name} finishes update {found - 1}")) {
+      return "{name} went from"
+    }
+  }
+
+  none
 }
 
 fn check_match(view: Printed) {
