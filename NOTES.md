@@ -1,15 +1,7 @@
 # Notes
 
 ## Open questions about the spec
-- **May an assistant start a different update while one that they gave up is missing from their
-  view?** The ticket says that the desk forgets it. But nothing is called back, so it may still turn
-  up. Two updates would then share a number, or the second would undo the first, and a page could be
-  lost (rules 1, 5 and 7). Those rules come first, so here that line can't happen. The assistant may
-  repeat the same chore, or get a view that shows the update and then do any.
-- **May a desk compare steps to decide whether to borrow?** After an update is given up, the view in
-  the next one may have been asked for before the borrower's own request (rule 4). Here the borrower
-  compares the two steps, and collects again if so. Real desks would need a common clock for that.
-  Without one, they'd have to pass over the view in every update that follows a given-up one.
+None.
 
 ## Rules that must always hold
 These hold under any script too, with or without `play`. But a script may leave a desk waiting,
@@ -26,6 +18,8 @@ since nothing happens unless a line says so.
    desks "stood this way".
 9. A request that I've given up never gets a view, however late its replies come.
 10. Giving up changes nothing on any node, or at any other desk.
+11. What a desk does depends only on what it has done and been sent, never on a clock. Steps only
+    explain it afterwards.
 
 ## Other rules
 - An update counts as made from the step at which a majority of the nodes hold it, or a later one

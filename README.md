@@ -95,11 +95,20 @@ Dolev.
 - **A node** keeps the newest record that it has been sent for each assistant (src/node.stet).
 - **A collect** takes the newest records from a majority, and writes them back to a majority before
   the next collect starts (src/desk.stet).
-- **A view** comes from two collects in a row that match. If an assistant is found two updates past
-  the first collect, the view that's stored in that update is borrowed instead (src/scan.stet). It's
-  passed over if it was asked for before this request, which takes a given-up update.
-- **An update** is a view, and then a write of the new record, with that view, to a majority. After
-  a crash, an assistant finishes an interrupted write before anything else (src/desk.stet).
+- **A view** comes from two collects in a row that match, or else is borrowed (src/scan.stet).
+- **An update** is a view, and then a write of the new record, with that view, to a majority. The
+  record also says whether the update before it finished. After a crash, an assistant finishes an
+  interrupted write before anything else (src/desk.stet).
+
+When a collect doesn't match the one before, an assistant lends the view in the update that it found
+if:
+
+- that update is three or more past the first collect, or
+- it's two past, and the assistant finished the update before it. One that was given up counts as
+  finished only if it was repeated and then finished.
+
+The first assistant who can lend does so, and if none can, the desk collects again. When the view
+was asked for plays no part, so the desks need no clock. Steps only explain a view afterwards.
 
 src/studio.stet joins these by a network, and src/session.stet reports, counts and audits each step.
 src/director.stet chooses the steps from a script, which src/script.stet reads, and after `play`

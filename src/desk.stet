@@ -32,7 +32,7 @@ pub type Desk {
   pub readonly answered: List<Bool>,  // Whether each node has replied in this round.
   answers: Size = 0,
   // The last update, if it was given up. It's never resumed, but it may still turn up, so it stays
-  // on disk to keep the next one from contradicting it.
+  // on disk to keep the next one from contradicting it, or from being lent too soon.
   given_up: Record? = none,
 }
   claim @answers == @answered.count(has_answered => has_answered)
@@ -95,7 +95,8 @@ pub fn Desk.publish(edit self, progress: Progress) -> Record? {
   if @id >= @assistants or @missing_update() is not none { return none }
 
   version = view.entries[@id].version + 1
-  record = Record { owner: @id, entry: Entry { version, progress }, view }
+  follows_unfinished = @given_up is not none
+  record = Record { owner: @id, entry: Entry { version, progress }, view, follows_unfinished }
   prove every past: History {
     if past.only_advances() and @is_sound(past) {
       @is_last_update(past.with_update(record), record)

@@ -2,8 +2,7 @@
 import ./pages { Progress }
 
 // A position in the order of everything that happens. The rules copy steps into views, so that a
-// view can be explained and checked. Only `Scan.lender` decides anything by one, and that makes no
-// difference until an update is given up.
+// view can be explained and checked. Nothing may be decided by one, since desks share no clock.
 pub type Step = Size
 
 // One assistant's progress after `version` updates.
@@ -22,7 +21,12 @@ pub fn View.desks(self) -> List<Progress> { @entries.map(entry => entry.progress
 
 // Only the owner makes new versions of a record. Each carries the view that the owner got just
 // before, for a reader to borrow.
-pub data Record { owner: Size, entry: Entry, view: Frozen<View>? }
+pub data Record {
+  owner: Size,
+  entry: Entry,
+  view: Frozen<View>?,
+  follows_unfinished: Bool = false,  // The owner gave up the update before, and never finished it.
+}
 
 // Each assistant's record before any update.
 pub fn blank_records(assistants: Size) -> List<Record> {

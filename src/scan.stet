@@ -1,5 +1,5 @@
 // How collects become a view. A scan collects every record again and again, until two collects in a
-// row match, or some assistant has made two updates since the first, and so has a view to lend.
+// row match, or some assistant has made enough updates since the first to have a view to lend.
 part proofs/scan
 
 import ./history { History, made_stays_made }
@@ -113,15 +113,12 @@ fn Scan.own_view(self, now: Step) -> View {
 // One new version isn't enough, since its view may be older than this request. But the first
 // collect shows that this version was still unfinished at the request, so the view for the next is
 // recent enough if the assistant finished it first. If they gave it up instead, that view may be
-// too old as well, and then the one after it will do.
+// too old as well. But it shows the given-up update as made, so the view after it will do.
 fn Scan.lender(self) -> Size? {
   first = @collects[0]
   for assistant, record in @newest {
-    if record.entry.version - first[assistant] >= 2
-        and record.view is some(view)
-        and view.started_at > @requested_at {
-      return assistant
-    }
+    updates_needed = if record.follows_unfinished { 3 } else { 2 }
+    if record.entry.version - first[assistant] >= updates_needed { return assistant }
   }
 
   none

@@ -1,11 +1,16 @@
 import ./samples { records_at, view_in }
 
 // Each collect takes 5 steps, as does each write-back. The view in each sample update was asked for
-// at the step of that update's number.
-fn scan_of(collects: [List<Size>], requested_at: Step = 0) -> Glance? {
+// at the step of that update's number. Updates whose numbers are in `unfinished` were given up.
+fn scan_of(collects: [List<Size>], requested_at: Step = 0, unfinished: List<Size> = []) -> Glance? {
   var scan = Scan(7, collects[0].size, requested_at)
   for at, found in collects {
-    scan.add_reply(records_at(found))
+    var records = records_at(found)
+    for edit record in records {
+      record.follows_unfinished = unfinished.any(version => version + 1 == record.entry.version)
+    }
+
+    scan.add_reply(records)
     if scan.finish_collect(15 + 10 * at) is some(glance) { return glance }
     scan.start_next_collect(20 + 10 * at)
   }
@@ -56,10 +61,14 @@ test "the slowest scan takes two collects more than there are assistants" {
   expect glance?.collects.size == 4
 }
 
-test "a view that was asked for before the request is passed over, even two updates on" {
-  expect scan_of([[3], [5]], requested_at: 4)?.source == :borrowed_from(0)
-  expect scan_of([[3], [5]], requested_at: 5) is none
-  expect scan_of([[3], [5], [5]], requested_at: 5)?.source == :matching_collects
-  expect scan_of([[3], [5], [6]], requested_at: 5)?.source == :borrowed_from(0)
-  expect scan_of([[3, 4], [5, 6]], requested_at: 5)?.source == :borrowed_from(1)
+test "an update that follows an unfinished one has to be three past the first collect" {
+  given_up: List<Size> = [4, 5]
+  expect scan_of([[3], [5]], unfinished: given_up) is none
+  expect scan_of([[3], [5], [5]], unfinished: given_up)?.source == :matching_collects
+  expect scan_of([[3], [5], [6]], unfinished: given_up)?.source == :borrowed_from(0)
+  expect scan_of([[3, 6], [5, 8]], unfinished: given_up)?.source == :borrowed_from(1)
+}
+
+test "when a view was asked for plays no part in whether it's lent" {
+  expect scan_of([[3], [5]], requested_at: each(4..=6))?.source == :borrowed_from(0)
 }
