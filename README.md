@@ -118,12 +118,8 @@ src/simulator.stet chooses them from the seed. A run with no script is just `pla
 
 These hold for any number of pages, nodes, assistants and readers, in any order of events, with any
 crashes, any giving up and any lost or repeated messages, and so under any script. They're stated in
-src/guarantees.stet, unless another file is named. They rest on two assumptions:
-
-- A crash spares the disk. That's also where a desk keeps an update that it gave up, so that its
-  next one can't contradict it.
-- The desks share one clock, the step. A borrower reads it to pass over a view that's too old, which
-  can happen once an update has been given up. Nothing is proved of desks whose clocks differ.
+src/guarantees.stet, unless another file is named. They assume that a crash spares the disk. That's
+also where a desk keeps an update that it gave up, so that its next one can't contradict it.
 
 The proofs cover what goes into each view, its reason and `show`. Putting those into words is only
 tested.
@@ -138,6 +134,17 @@ tested.
 - A view, borrowed or not, was taken entirely during the request that it answers.
 - No view that the command prints loses a page. Each of the chapter's pages is on somebody's list,
   and no other page is (src/main.stet).
+
+**Borrowing**
+
+- At the end of a collect, the desk takes its own view just when the collect matches the one before.
+  Otherwise it borrows from the first assistant who can lend, and with none it has no view yet. That
+  choice depends on the update numbers, and on what each record says of the update before it, and
+  on no step (src/scan.stet).
+
+That a record says just whether the update before it finished is only tested. So is that nothing
+else that a desk does depends on a step: drawn schedules are run again with a clock that jumps at
+random, and every desk has to do the same (src/studio.tests).
 
 **The reason that comes with a view**
 
@@ -193,7 +200,8 @@ That a restart doesn't resume a given-up update, and that it can be repeated, ar
 - That a run ends, with the chapter finished while a majority of the nodes survive, is only tested.
   So is the absence of panics: the proofs say nothing of a step that panics.
 - The printed text is only tested. One test reads whole runs back, and checks each view's pages and
-  reason from the text alone (src/transcript.tests).
+  reason from the text alone, and that its desk stopped collecting just when the rules say
+  (src/transcript.tests).
 - Reading a script, the text of `show`, and the handover at `play` are only tested. One test draws
   scripts at random, with and without giving up, compares their printed views with `show`, and plays
   each to the end (src/director.tests).

@@ -79,15 +79,20 @@ pub spec fn History.is_true_view(self, view: View) -> Bool {
 }
 
 // The owner published this record, and only started on its view once the previous update was made,
-// or else the one before that, if the previous may have been given up.
+// or else the one before that, if the record says that the previous was left unfinished.
 pub spec fn History.is_true_record(self, record: Record) -> Bool {
   opaque
   @was_published(record.owner, record.entry)
     and @published[record.owner][record.entry.version].view == record.view
+    and (@has_given_up_update or not record.follows_unfinished)
     and match record.view {
       none => record.entry.version == 0
       some(view) => @is_true_view(view)
-        and @is_made(view.started_at, record.owner, record.entry.version - 1 - @lag())
+        and @is_made(
+          view.started_at,
+          record.owner,
+          record.entry.version - 1 - Int(record.follows_unfinished),
+        )
         and view.entries.get(record.owner)?.version == record.entry.version - 1
     }
 }

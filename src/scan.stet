@@ -54,6 +54,15 @@ pub fn Scan.finish_collect(edit self, now: Step) -> Glance? {
       }
   }
 
+  // Whether the scan ends, and who lends, depend only on the records that it has been sent.
+  claim (result?.source == :matching_collects) == ((old @collects).last() == versions(@newest))
+  claim match result?.source {
+    some(:matching_collects) => true
+    some(:borrowed_from(lender)) => may_lend(@collects[0][lender], @newest[lender])
+      and every earlier in 0..lender { not may_lend(@collects[0][earlier], @newest[earlier]) }
+    none => every assistant, record in @newest { not may_lend(@collects[0][assistant], record) }
+  }
+
   claim every past: History {
     if (old self).can_finish(past, now) {
       match result {
@@ -78,10 +87,6 @@ pub fn Scan.finish_collect(edit self, now: Step) -> Glance? {
       // Any assistant who was further on would have had a view to lend.
       prove every assistant, record in @newest {
         record.entry.version <= @collects[0][assistant] + 1 + past.lag()
-      } by {
-        if record.entry.version > @collects[0][assistant] + 1 + past.lag() {
-          lent_view_is_recent(past, @requested_at, @collects[0][assistant], record)
-        }
       }
 
       moves_are_few(past, @collects[0], versions(@newest))
@@ -91,6 +96,14 @@ pub fn Scan.finish_collect(edit self, now: Step) -> Glance? {
     }
 
     return none
+  }
+
+  prove every past: History {
+    if (old self).can_finish(past, now) {
+      @newest[lender].view is some(lent) and @requested_at < lent.started_at
+    }
+  } by {
+    lent_view_is_recent(past, @requested_at, @collects[0][lender], @newest[lender])
   }
 
   view = @newest[lender].view else panic("every update carries a view")

@@ -172,6 +172,7 @@ proof fn update_is_true(past: History, desk: Desk, view: View, record: Record) {
     record.view is some(own) and own.value == view
   require desk.id < view.entries.size, record.entry.version == view.entries[desk.id].version + 1
   require desk.knows_given_up(past),
+    record.follows_unfinished == (desk.given_up is not none),
     if desk.given_up is some(last) { last.entry.version < record.entry.version }
   claim desk.is_last_update(past.with_update(record), record)
 
@@ -181,15 +182,6 @@ proof fn update_is_true(past: History, desk: Desk, view: View, record: Record) {
       past, view.started_at, view.instant, desk.id, last, record.entry.version,
     )
   }
-
-  history.made_stays_made(
-    past,
-    view.started_at,
-    view.started_at,
-    desk.id,
-    last - Int(desk.given_up is not none),
-    last - past.lag(),
-  )
 }
 
 // An update's view has the one before it, which was therefore made.

@@ -26,6 +26,12 @@ spec fn Glance.has_true_reason(self, past: History) -> Bool {
   }
 }
 
+// The rule for lending, where `first` is the version that the first collect found.
+spec fn may_lend(first: Int, found: Record) -> Bool {
+  found.entry.version >= first + 3
+    or (found.entry.version == first + 2 and not found.follows_unfinished)
+}
+
 // Each collect after the first has found one more update, and nobody has made more than `most`.
 pub spec fn is_advancing(collects: [List<Size>], newest: [Record], most: Int) -> Bool {
   last = collects.last() else return true
@@ -91,7 +97,7 @@ spec fn Scan.can_finish(self, past: History, now: Step) -> Bool {
 proof fn lent_view_is_recent(past: History, requested_at: Int, first: Int, record: Record) {
   require past.only_advances(), past.is_true_record(record), 0 <= requested_at <= past.now()
   require not past.is_made(requested_at, record.owner, first + 1)
-  require 0 <= first <= record.entry.version - 2 - past.lag()
+  require 0 <= first <= record.entry.version - 2 - Int(record.follows_unfinished)
   claim record.view is some(view) and past.is_true_view(view) and requested_at < view.started_at
 
   if record.view is some(view) and view.started_at <= requested_at {
@@ -100,7 +106,7 @@ proof fn lent_view_is_recent(past: History, requested_at: Int, first: Int, recor
       view.started_at,
       requested_at,
       record.owner,
-      record.entry.version - 1 - past.lag(),
+      record.entry.version - 1 - Int(record.follows_unfinished),
       first + 1,
     )
   }

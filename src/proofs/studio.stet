@@ -109,6 +109,7 @@ proof fn first_history_is_sound(past: History, nodes: [Node], assistants: Size) 
         and record.entry.version == 0
         and record.entry.progress == Progress {}
         and record.view is none
+        and not record.follows_unfinished
     }
   }
 
