@@ -1080,3 +1080,22 @@ test "an assistant who can't lend is passed over for the next who can" with scen
     expect result == CommandResult { stdout: "{printed}\n" }
   })
 }
+
+const too_large = "glance: the studio is too large: (assistants + readers) × nodes × "
+  + "(assistants + 10) must be at most 20,000,000 (see --help)\n"
+
+test "a studio may be as large as the limit, and no larger" with scenarios {
+  options = "--assistants 10 --readers 90 --quiet"
+  day = "Reader 90 asks\nReader 90 finishes"
+  with_tool(() => {
+    expect run_script("{options} --nodes 10000", day) == CommandResult {
+      stdout: "6 pages, 10 assistants, 90 readers, 10,000 nodes, seed 1\n"
+        + "The script is over. Every view passed the audit.\n"
+        + "Views: 1. Borrowed: 0. Most collects for one view: 2.\n"
+        + "Updates: 0. Crashes: 0. Messages: 45003. Steps: 30007.\n",
+    }
+
+    expect run_script("{options} --nodes 10001", day)
+      == CommandResult { exit_code: 2, stderr: too_large }
+  })
+}
