@@ -7,6 +7,7 @@ import ./pages { Chapter, Count }
 import ./report
 import ./script { Refusal, Script }
 import ./simulator { Faults, MessagePercent, Percent, Settings }
+import ./studio { Studio }
 
 // Simulates a manga studio, and prints each view of its desks with the reason to trust it.
 data Options {
@@ -56,6 +57,11 @@ fn main() -> u8 {
       chapter.lists_every_page(glance.view.desks())
         and chapter.lists_only_its_pages(glance.view.desks())
     }
+  }
+
+  // No options can get a studio built that's too large.
+  claim before Studio.new(nodes, assistants, readers) {
+    (assistants + readers) * nodes * (assistants + 10) <= 20_000_000
   }
 
   // No option or script can make a view break a rule, so no test of the command could check these.
