@@ -42,7 +42,9 @@ since nothing happens unless a line says so.
   lowest-numbered, stay down.
 - `--loss` and `--repeats` stop at 99, since a run would never end at 100. Only a message that
   isn't lost is repeated, and a repeat may itself be lost or repeated.
-- Counts of pages, desks and nodes have to fit in 32 bits. Nothing else limits a studio's size.
+- Counts of pages, desks and nodes have to fit in 32 bits.
+- A studio that's too large is refused after any other wrong option, but before its script is read,
+  so it comes ahead of a missing file or a bad line.
 - The same options and script give the same run.
 - A script's names and numbers are written just as they're printed, so `aki`, `Assistant 1` and
   `Node 02` are refused. Tabs count as spaces, and CR LF and a byte-order mark are allowed.

@@ -38,8 +38,10 @@ breaks a rule, 2 for a wrong option or script, 3 if the work stops for lack of a
 the output can't be written, and 102 if the system refuses it memory.
 
 Time and memory grow roughly in proportion to the pages, the readers and the nodes, and as the
-square of the assistants: 1,000 of those take about 300 MB. Nothing limits the memory, so a studio
-that's too large may use up the machine's before any is refused.
+square of the assistants: 1,000 of those take about 300 MB. A studio's size is
+(assistants + readers) × nodes × (assistants + 10), and one above 20,000,000 is refused, with exit
+code 2. One at that limit can take 1 to 3 GB, even for a single page. The pages and a script's length
+have no such limit, and still take memory, so enough of either can use up the machine's.
 
 ## Writing the schedule yourself
 
@@ -184,6 +186,11 @@ That a restart doesn't resume a given-up update, and that it can be repeated, ar
 
 - A line that's refused when its turn comes takes no step (src/director.stet). Which lines are
   refused, and which steps the others take, are only tested.
+
+**Size**
+
+- The command never builds a studio that's above the limit (src/main.stet). The refusal itself, and
+  that a studio at the limit is allowed, are only tested.
 
 **The audit and the exit code**
 

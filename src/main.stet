@@ -24,9 +24,19 @@ data Options {
   quiet: Bool,                  // print only the heading and the summary
 }
   where dead_nodes <= nodes, "--dead-nodes is more than --nodes",
-    script is none or dead_nodes == 0, "--dead-nodes can't be used with --script"
+    script is none or dead_nodes == 0, "--dead-nodes can't be used with --script",
+    studio_size(assistants, readers, nodes) <= 20_000_000,
+    "the studio is too large: (assistants + readers) × nodes × (assistants + 10) must be at most 20,000,000"
 
 Options is cli.Cli
+
+// Memory grows with this, since each desk sends each node a message, which may hold a record for
+// each assistant. The largest counts take it past 64 bits.
+fn studio_size(assistants: Count, readers: u32, nodes: Count) -> i128 {
+  claim never panics
+
+  i128(assistants + readers) * nodes * (assistants + 10)
+}
 
 fn Options.settings(self) -> Settings {
   Settings {

@@ -1084,6 +1084,38 @@ test "an assistant who can't lend is passed over for the next who can" with scen
 const too_large = "glance: the studio is too large: (assistants + readers) × nodes × "
   + "(assistants + 10) must be at most 20,000,000 (see --help)\n"
 
+test "a studio that's too large is refused before its script is read" with scenarios {
+  most = 4_294_967_295
+  counts = each(
+    "--assistants 20000",
+    "--assistants 1 --readers 1818181 --nodes 1",
+    "--assistants 1 --readers 0 --nodes 1818182",
+    "--assistants 4468 --readers 0 --nodes 1",
+    "--assistants {most}",
+    "--readers {most}",
+    "--nodes {most}",
+    "--assistants {most} --readers {most} --nodes {most}",
+    "--assistants 4294967286 --readers 10 --nodes 1",  // This comes to 2^64.
+  )
+  schedule = each("", " --script missing.txt")
+  with_tool(() => {
+    expect run_command("{counts}{schedule}") == CommandResult { exit_code: 2, stderr: too_large }
+  })
+}
+
+test "any other wrong option comes before a studio's size" with scenarios {
+  wrong = each("--pages 0", "--loss 100", "--dead-nodes 6", "--dead-nodes 1 --script day.txt", "-x")
+  with_tool(() => {
+    expect run_command("--assistants 20000 {wrong}") == run_command(wrong)
+  })
+}
+
+test "pages don't count toward a studio's size" with scenarios {
+  with_tool(() => {
+    expect run_script("--pages 4294967295", "Aki asks").exit_code == 0
+  })
+}
+
 test "a studio may be as large as the limit, and no larger" with scenarios {
   options = "--assistants 10 --readers 90 --quiet"
   day = "Reader 90 asks\nReader 90 finishes"
