@@ -1131,3 +1131,30 @@ test "a studio may be as large as the limit, and no larger" with scenarios {
       == CommandResult { exit_code: 2, stderr: too_large }
   })
 }
+
+test "a script whose lines end in CR alone is followed" with scenarios {
+  with_tool(() => {
+    write_file("day.txt", "# day\rAki asks\rAki finishes\r")
+    expect run_command("--script day.txt").stdout.contains("Aki gets the view")
+  })
+}
+
+test "one script may mix its line endings, and each counts as one line" with scenarios {
+  printed = """
+    1 page, 1 assistant, 0 readers, 1 node, seed 1
+         7  Aki gets the view asked for at step 1
+              Aki at update 0: penciled 1
+              Collected (0) (0).
+              The last two match, so the desks stood this way at step 5.
+         8  Aki starts update 1: inked 1
+    """
+
+  with_tool(() => {
+    write_file("day.txt", "# day\rAki asks\r\nAki finishes # now\r\rAki inks\nAki tones\r")
+    expect run_command("{lone_assistant} --script day.txt") == CommandResult {
+      exit_code: 2,
+      stdout: "{printed}\n",
+      stderr: "glance: line 6: Aki is still waiting for the nodes\n",
+    }
+  })
+}
