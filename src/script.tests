@@ -40,6 +40,37 @@ test "blank lines, extra spaces and comments are ignored, but every line is coun
   expect parse(large, "") == Script {}
 }
 
+table Ending | text: Str {
+  lf         | "\n"
+  cr_lf      | "\r\n"
+  cr         | "\r"
+}
+
+data DrawnLine { has_sentence: Bool, comment: Text?, ending: Ending }
+
+test "every sentence outside a comment is read, and numbered by its line, however lines end" (
+  drawn: List<DrawnLine>,
+) {
+  var text = "", expected = List<Line>()
+  for index, line in drawn {
+    if line.has_sentence {
+      text.add("Aki asks")
+      expected.push(Line { number: index + 1, sentence: :ask(0) })
+    }
+
+    if line.comment is some(comment) {
+      text.add("#{comment.replace("\r", "").replace("\n", "")} Ben asks")
+    }
+
+    // A CR and an LF with nothing between them would be a single ending.
+    if text.ends_with("\r") and line.ending is :lf { text.add(" ") }
+    text.add(line.ending.text)
+  }
+
+  expect parse(large, text).lines == expected
+  expect parse(large, "{text}nonsense") fails Refusal { line: drawn.size + 1, .. }
+}
+
 test "a line that isn't understood is refused" {
   line = each(
     "Aki",
