@@ -20,6 +20,7 @@ since nothing happens unless a line says so.
 10. Giving up changes nothing on any node, or at any other desk.
 11. What a desk does depends only on what it has done and been sent, never on a clock. Steps only
     explain it afterwards.
+12. Every sentence of my script outside a comment is read, whichever line endings I use.
 
 ## Other rules
 - An update counts as made from the step at which a majority of the nodes hold it, or a later one
@@ -47,7 +48,7 @@ since nothing happens unless a line says so.
   so it comes ahead of a missing file or a bad line.
 - The same options and script give the same run.
 - A script's names and numbers are written just as they're printed, so `aki`, `Assistant 1` and
-  `Node 02` are refused. Tabs count as spaces, and CR LF and a byte-order mark are allowed.
+  `Node 02` are refused. Tabs count as spaces, and a byte-order mark is allowed.
 - A node may be listed twice. `reaches` and `sends to` then can't happen, `hears from` needs two
   held replies, and `finishes on` is the same as if it were listed once.
 - `Reader 1 inks`, and `finishes` for a desk that isn't waiting, each stop the run at their turn.

@@ -60,8 +60,9 @@ With `--script FILE`, nothing happens unless a line says so. Try this one with `
     Reader 2 finishes on 1 2   # finds it
     play
 
-A script has one sentence a line. Blank lines, extra spaces and anything from `#` on are ignored.
-Desks are named as they're printed, such as `Aki`, `Reader 1` and `Assistant 9`.
+A script has one sentence a line. A line ends at LF, at CR LF or at CR alone, and one file may mix
+them. Blank lines, extra spaces and anything from `#` to the end of its line are ignored. Desks are
+named as they're printed, such as `Aki`, `Reader 1` and `Assistant 9`.
 
 | Sentence | What happens |
 |-|-|

@@ -33,7 +33,7 @@ type Parser { settings: Settings, line: Size, words: List<Str> }
 // Fails with a Refusal of the first line that's wrong.
 pub fn parse(settings: Settings, text: Str) -> Script {
   var lines = List<Line>(), play_line: Size? = none
-  for index, line in text.trim_prefix("\u{feff}").lines() {
+  for index, line in with_lf_endings(text.trim_prefix("\u{feff}")).lines() {
     parser = Parser { settings, line: index + 1, words: line.cut('#').0.words().list() }
     if parser.words.is_empty() { continue }
     if play_line is some(early) {
@@ -50,6 +50,9 @@ pub fn parse(settings: Settings, text: Str) -> Script {
 
   Script { lines, plays: play_line is not none }
 }
+
+// A line may end in LF, CR LF or CR alone, and `lines` doesn't know the last of those.
+fn with_lf_endings(text: Str) -> Text { text.replace("\r\n", "\n").replace("\r", "\n") }
 
 fn Parser.sentence(self) -> Sentence {
   match @words {

@@ -134,7 +134,8 @@ test "a node that the studio lacks is refused" {
 }
 
 test "any text is read or refused" (text: Text) {
-  _ = parse(large, text) catch refusal { expect 1 <= refusal.line <= text.lines().size }
+  lines = text.lines().sum(line => 1 + line.count("\r"))
+  _ = parse(large, text) catch refusal { expect 1 <= refusal.line <= lines }
 }
 
 test "play is allowed only as the last sentence" {
