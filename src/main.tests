@@ -1158,3 +1158,12 @@ test "one script may mix its line endings, and each counts as one line" with sce
     }
   })
 }
+
+test "a line that leaves out a reader's number isn't understood" with scenarios {
+  with_tool(() => {
+    expect run_script("--nodes 3", "Reader 1 asks\nReader finishes on 1 2") == CommandResult {
+      exit_code: 2,
+      stderr: "glance: line 2: \"Reader finishes on 1 2\" isn't understood\n",
+    }
+  })
+}
