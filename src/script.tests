@@ -122,6 +122,37 @@ test "a desk has only the name that's printed for it" {
   }
 }
 
+const numbers: List<Text> = ["1", "3", "01", "99999999999999999999"]
+
+const other_words: List<Text> = [
+  "Reader",
+  "Assistant",
+  "Node",
+  "Aki",
+  "Bob",
+  "asks",
+  "crashes",
+  "reaches",
+  "finishes",
+  "on",
+  "-1",
+  "+1",
+  "1x",
+  "1.0",
+  "\u{661}",
+]
+
+test "any line with no number after Reader or Assistant isn't understood" (
+  before: List<u8>,
+  after: List<u8>,
+) {
+  known = numbers + other_words
+  (start, end) = (before.map(at => known[at % known.size]), after.map(at => known[at % known.size]))
+  name = "{each("Reader", "Assistant")} {each(other_words)}"
+  line = (start + [name] + end).join(" ")
+  expect parse(large, line) fails Refusal { line: 1, reason: "\"{line}\" isn't understood" }
+}
+
 test "a small studio lacks the later assistants, though it has readers in their places" {
   small = Settings { ..large, chapter: Chapter { pages: 1, assistants: 1 }, readers: 20 }
   expect parse(small, "{each("Ben", "Assistant 9")} asks") fails Refusal { line: 1, .. }
