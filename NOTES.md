@@ -49,6 +49,8 @@ since nothing happens unless a line says so.
 - The same options and script give the same run.
 - A script's names and numbers are written just as they're printed, so `aki`, `Assistant 1` and
   `Node 02` are refused. Tabs count as spaces, and a byte-order mark is allowed.
+- A line isn't understood if a word after `Reader` or `Assistant` isn't all digits, wherever in the
+  line that is. That comes ahead of any desk or node that the studio lacks.
 - A node may be listed twice. `reaches` and `sends to` then can't happen, `hears from` needs two
   held replies, and `finishes on` is the same as if it were listed once.
 - `Reader 1 inks`, and `finishes` for a desk that isn't waiting, each stop the run at their turn.

@@ -55,6 +55,7 @@ pub fn parse(settings: Settings, text: Str) -> Script {
 fn with_lf_endings(text: Str) -> Text { text.replace("\r\n", "\n").replace("\r", "\n") }
 
 fn Parser.sentence(self) -> Sentence {
+  if @lacks_a_desk_number() { fail @not_understood() }
   match @words {
     ["show"] => :show
     ["Node", number, "crashes"] => :crash(:node(@node(number)))
@@ -63,6 +64,15 @@ fn Parser.sentence(self) -> Sentence {
     ["Reader" | "Assistant", ..] => @desk_sentence(@desk(@words[..2]), @words[2..])
     else => @desk_sentence(@desk(@words[..1]), @words[1..])
   }
+}
+
+fn Parser.lacks_a_desk_number(self) -> Bool {
+  for at in 1..@words.size {
+    is_number = @words[at].bytes.all(byte => byte.is_digit())
+    if @words[at - 1] is "Reader" | "Assistant" and not is_number { return true }
+  }
+
+  false
 }
 
 fn Parser.desk_sentence(self, desk: Size, words: [Str]) -> Sentence {

@@ -76,6 +76,12 @@ test "a line that isn't understood is refused" {
     "Aki",
     "Reader",
     "Reader 1",
+    "Reader asks",
+    "Reader -1 asks",
+    "Reader +1 asks",
+    "Reader x asks",
+    "Assistant -9223372036854775808 asks",
+    "Node crashes",
     "Node 1",
     "Node 1 asks",
     "Node 1 crashes twice",
@@ -108,12 +114,8 @@ test "a desk has only the name that's printed for it" {
     "Assistant 0",
     "Reader 0",
     "Reader 3",
-    "Reader -1",
     "Reader 01",
-    "Reader +1",
-    "Reader x",
     "Reader 9223372036854775807",
-    "Assistant -9223372036854775808",
     "Reader 99999999999999999999",
   )
   expect parse(large, "{name} asks") fails Refusal {
