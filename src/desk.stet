@@ -96,7 +96,7 @@ pub fn Desk.publish(edit self, progress: Progress) -> Record? {
 
   version = view.entries[@id].version + 1
   follows_unfinished = @given_up is not none
-  record = Record { owner: @id, entry: Entry { version, progress }, view, follows_unfinished }
+  record = Record { owner: u32(@id), entry: Entry { version, progress }, view, follows_unfinished }
   prove every past: History {
     if past.only_advances() and @is_sound(past) {
       @is_last_update(past.with_update(record), record)

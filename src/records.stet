@@ -22,7 +22,7 @@ pub fn View.desks(self) -> List<Progress> { @entries.map(entry => entry.progress
 // Only the owner makes new versions of a record. Each carries the view that the owner got just
 // before, for a reader to borrow.
 pub data Record {
-  owner: Size,
+  owner: u32,  // Messages hold many records, and a Size would make each an eighth larger.
   entry: Entry,
   view: Frozen<View>?,
   follows_unfinished: Bool = false,  // The owner gave up the update before, and never finished it.
@@ -31,7 +31,7 @@ pub data Record {
 // Each assistant's record before any update.
 pub fn blank_records(assistants: Size) -> List<Record> {
   List.filled_by(assistants, owner => Record {
-    owner,
+    owner: u32(owner),
     entry: Entry { version: 0, progress: Progress {} },
     view: none,
   })

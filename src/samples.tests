@@ -6,7 +6,7 @@ import ./records { Entry, Record, View }
 // other record's by who took it and when.
 pub fn record_of(owner: Size, version: Size) -> Record {
   Record {
-    owner,
+    owner: u32(owner),
     entry: Entry { version, progress: Progress { inked: version } },
     view: if version == 0 { none } else { Frozen.of(view_in(owner, version)) },
   }
