@@ -40,8 +40,8 @@ the output can't be written, and 102 if the system refuses it memory.
 Time and memory grow roughly in proportion to the pages, the readers and the nodes, and as the
 square of the assistants: 1,000 of those take about 300 MB. A studio's size is
 (assistants + readers) × nodes × (assistants + 10), and one above 20,000,000 is refused, with exit
-code 2. One at that limit can take 1 to 3 GB, even for a single page. The pages and a script's length
-have no such limit, and still take memory, so enough of either can use up the machine's.
+code 2. One at that limit can take 2 GB or more, even for a single page. The pages and a script's
+length have no such limit, and still take memory, so enough of either can use up the machine's.
 
 ## Writing the schedule yourself
 
@@ -145,9 +145,9 @@ tested.
   choice depends on the update numbers, and on what each record says of the update before it, and
   on no step (src/scan.stet).
 
-That a record says just whether the update before it finished is only tested. So is that nothing
-else that a desk does depends on a step: drawn schedules are run again with a clock that jumps at
-random, and every desk has to do the same (src/studio.tests).
+Two things are only tested. One is that a record is always right about whether the update before it
+finished. The other is that nothing else that a desk does depends on a step: drawn schedules are run
+again with a clock that jumps at random, and every desk has to do the same (src/studio.tests).
 
 **The reason that comes with a view**
 
