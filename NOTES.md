@@ -7,59 +7,65 @@ None.
 These hold under any script too, with or without `play`. But a script may leave a desk waiting,
 since nothing happens unless a line says so.
 
-1. The view that I get is how all the desks really stood at one instant during my request.
+1. The view that I get is how all the desks really stood at one instant during my request. It has
+   exactly the updates that `show` would give as the majority's at that step.
 2. Of any two views, one is at least as new as the other for every assistant.
 3. My view includes every update that finished before I asked for it.
-4. If my view is borrowed, it was taken entirely during my own request.
+4. The reason that's printed with my view is true, and a borrowed view was taken entirely during my
+   own request.
 5. No view loses a page.
 6. Busy assistants can't keep me waiting forever, and nor can a minority of dead nodes.
-7. The reason that's printed with my view is true.
-8. My view has exactly the updates that `show` would give as the majority's, at the step when the
-   desks "stood this way".
-9. A request that I've given up never gets a view, however late its replies come.
-10. Giving up changes nothing on any node, or at any other desk.
-11. What a desk does depends only on what it has done and been sent, never on a clock. Steps only
-    explain it afterwards.
-12. Every sentence of my script outside a comment is read, whichever line endings I use.
+7. A request that I've given up never gets a view, however late its replies come, and giving up
+   touches no node and no other desk.
+8. What a desk does depends only on what it has done and been sent, never on a clock. Steps only
+   explain it afterwards.
+9. Every sentence of my script outside a comment is read, whichever line endings I use.
 
 ## Other rules
-- An update counts as made from the step at which a majority of the nodes hold it, or a later one
-  from the same assistant.
-- A crash destroys memory but not disks. A node saves a record before it answers, and a desk saves
-  an update, and the number of each round of messages, before it sends them. A node may also fail
-  for good, but it never comes back empty.
+**The work**
+
 - The pages are split into one batch for each assistant, in order. Each assistant's batch is toned
   by the next, and the last one's by the first. A lone assistant does both jobs.
 - A page takes five updates: inking, handing on, receiving, striking off and toning. The inker marks
   it as handed on, the next assistant receives it, and only then does the inker strike it off.
-- Assistants' views are printed as well as readers'. A request that a crash cuts short prints
-  nothing, and the simulator has the desk ask again after it restarts.
-- The simulator ends a run when every desk has seen the chapter finished, or when no majority of
-  nodes is left. If the majority is lost just after the last update, as with
-  `--pages 1 --dead-nodes 3 --seed 7`, that counts as work that has stopped, and exits with 3.
-- The simulator's crashes come just after the update that sets one off has started, so a quick
-  update may be over by then. Each hits a node or a desk that's up, if any is.
-- The simulator always restarts desks. Only the nodes of `--dead-nodes`, which are the
-  lowest-numbered, stay down.
+- Assistants' views are printed as well as readers'.
+- A node saves a record to disk before it answers, and a desk saves an update, and the number of
+  each round of messages, before it sends them. A node may fail for good, but it never comes back
+  empty.
+
+**Options**
+
+- The same options and script give the same run.
+- Counts of pages, desks and nodes have to fit in 32 bits.
 - `--loss` and `--repeats` stop at 99, since a run would never end at 100. Only a message that
   isn't lost is repeated, and a repeat may itself be lost or repeated.
-- Counts of pages, desks and nodes have to fit in 32 bits.
 - A studio that's too large is refused after any other wrong option, but before its script is read,
   so it comes ahead of a missing file or a bad line.
-- The same options and script give the same run.
-- A script's names and numbers are written just as they're printed, so `aki`, `Assistant 1` and
-  `Node 02` are refused. Tabs count as spaces, and a byte-order mark is allowed.
+
+**The simulator**
+
+- It ends a run when every desk has seen the chapter finished, or when no majority of nodes is left.
+  If the majority is lost just after the last update, as with `--pages 1 --dead-nodes 3 --seed 7`,
+  that counts as work that has stopped, and exits with 3.
+- Its crashes come just after the update that sets one off has started, so a quick update may be
+  over by then. Each hits a node or a desk that's up, if any is.
+- It restarts whatever crashes, except the nodes of `--dead-nodes`, which are the lowest-numbered. A
+  request that a crash cuts short prints nothing, and the desk asks again after it restarts.
+- The seed and the fault options do nothing until `play`. It hands the simulator the requests that
+  the script never delivered, however stale, and what's down restarts after an outage of the usual
+  length.
+
+**Scripts**
+
+- Names and numbers are written just as they're printed, so `aki`, `Assistant 1` and `Node 02` are
+  refused. Tabs count as spaces, and a byte-order mark is allowed.
 - A line isn't understood if a word after `Reader` or `Assistant` isn't all digits, wherever in the
   line that is. That comes ahead of any desk or node that the studio lacks.
+- A `play` that isn't the last sentence is refused before anything is printed, by its own line.
+- `Reader 1 inks`, and `finishes` for a desk that isn't waiting, each stop the run at their turn.
 - A node may be listed twice. `reaches` and `sends to` then can't happen, `hears from` needs two
   held replies, and `finishes on` is the same as if it were listed once.
-- `Reader 1 inks`, and `finishes` for a desk that isn't waiting, each stop the run at their turn.
-- A given-up update counts as made like any other, once a majority holds it. The summary counts it
-  only if it's repeated, and then finishes.
-- A repeated update is printed as starting again. It keeps its number, and the view that was first
-  stored in it. After `play`, an assistant repeats a given-up update that their view doesn't show.
 - A held reply that arrives at a desk that's down takes its step, and is gone.
-- A `play` that isn't the last sentence is refused before anything is printed, by its own line.
-- The seed and the fault options do nothing until `play`. It also hands over the requests that the
-  script never delivered, however stale, and what's down restarts after an outage of the usual
-  length.
+- A given-up update that's repeated is printed as starting again, and the summary counts it if it
+  then finishes. It keeps its number, and the view that was first stored in it. After `play`, an
+  assistant repeats a given-up update that their view doesn't show.
