@@ -2,47 +2,64 @@
 import server/scenarios { CommandResult, run_command, write_file }
 import ./transcript
 
+with scenarios
+
 const lone_assistant = "--pages 1 --assistants 1 --readers 0 --nodes 1"
 const no_faults = "--loss 0 --repeats 0 --crashes 0"
 
-fn with_tool(scene: fn()) { scenarios.run(main, autostart: false, scene) }
-
-test "a lone assistant's run begins with a view and an update" with scenarios {
-  with_tool(() => {
-    result = run_command("{lone_assistant} {no_faults}")
-    expect result.exit_code == 0
-    expect result.stdout.lines()[..7] == [
-      "1 page, 1 assistant, 0 readers, 1 node, seed 1",
-      "     7  Aki gets the view asked for at step 1",
-      "          Aki at update 0: penciled 1",
-      "          Collected (0) (0).",
-      "          The last two match, so the desks stood this way at step 5.",
-      "     8  Aki starts update 1: inked 1",
-      "    10  Aki finishes update 1",
-    ]
+// Each run gets a new machine, whose only file is day.txt, if that's given.
+fn run_tool(arguments: Str, day: [u8]? = none) -> CommandResult {
+  var result = CommandResult {}
+  scenarios.run(main, autostart: false, () => {
+    if day is some(contents) { write_file("day.txt", contents) }
+    result = run_command(arguments)
   })
+
+  result
 }
 
-test "every printed view lists every page, and the printed run bears out its reason"
-    with scenarios {
+fn run_script(options: Str, day: [u8]) -> CommandResult {
+  run_tool("{options} --script day.txt", day)
+}
+
+// Checks all that a script prints, and how the command ends. `printed` lacks its last line's end.
+fn expect_script(options: Str, day: Str, printed: Str = "", refusal: Str? = none) {
+  stdout = if printed.is_empty() { "" } else { "{printed}\n" }
+  expect run_script(options, "{day}\n") == match refusal {
+    none => CommandResult { stdout }
+    some(message) => CommandResult { exit_code: 2, stdout, stderr: "glance: {message}\n" }
+  }
+}
+
+test "a lone assistant's run begins with a view and an update" {
+  result = run_tool("{lone_assistant} {no_faults}")
+  expect result.exit_code == 0
+  expect result.stdout.lines()[..7] == [
+    "1 page, 1 assistant, 0 readers, 1 node, seed 1",
+    "     7  Aki gets the view asked for at step 1",
+    "          Aki at update 0: penciled 1",
+    "          Collected (0) (0).",
+    "          The last two match, so the desks stood this way at step 5.",
+    "     8  Aki starts update 1: inked 1",
+    "    10  Aki finishes update 1",
+  ]
+}
+
+test "every printed view lists every page, and the printed run bears out its reason" {
   (pages, assistants) = each((1, 1), (2, 4), (6, 3), (7, 2), (11, 5))
   seed = each(1..=3)
-  with_tool(() => {
-    result = run_command("--pages {pages} --assistants {assistants} --crashes 50 --seed {seed}")
-    views = transcript.check_views(result.stdout, pages, assistants)
-    expect result.exit_code == 0 and result.stdout.contains("Views: {views}. ")
-  })
+  result = run_tool("--pages {pages} --assistants {assistants} --crashes 50 --seed {seed}")
+  views = transcript.check_views(result.stdout, pages, assistants)
+  expect result.exit_code == 0 and result.stdout.contains("Views: {views}. ")
 }
 
-test "a quiet run prints only the heading and the summary" with scenarios {
-  with_tool(() => {
-    expect run_command("{lone_assistant} {no_faults} --quiet") == CommandResult {
-      stdout: "1 page, 1 assistant, 0 readers, 1 node, seed 1\n"
-        + "The chapter is finished. Every view passed the audit.\n"
-        + "Views: 6. Borrowed: 0. Most collects for one view: 2.\n"
-        + "Updates: 5. Crashes: 0. Messages: 46. Steps: 57.\n",
-    }
-  })
+test "a quiet run prints only the heading and the summary" {
+  expect run_tool("{lone_assistant} {no_faults} --quiet") == CommandResult {
+    stdout: "1 page, 1 assistant, 0 readers, 1 node, seed 1\n"
+      + "The chapter is finished. Every view passed the audit.\n"
+      + "Views: 6. Borrowed: 0. Most collects for one view: 2.\n"
+      + "Updates: 5. Crashes: 0. Messages: 46. Steps: 57.\n",
+  }
 }
 
 // What a quiet run should print, if the simulator is given these settings.
@@ -51,7 +68,7 @@ fn quiet_output(settings: Settings) -> Text {
   "{report.heading(settings)}\n{report.closing(summary)}\n"
 }
 
-test "each option reaches the simulator" with scenarios {
+test "each option reaches the simulator" {
   expected = quiet_output(Settings {
     chapter: Chapter { pages: 4, assistants: 2 },
     readers: 3,
@@ -60,14 +77,12 @@ test "each option reaches the simulator" with scenarios {
     faults: Faults { loss: 10, repeats: 20, crashes: 50, dead_nodes: 1 },
   })
 
-  with_tool(() => {
-    studio = "--pages 4 --assistants 2 --readers 3 --nodes 6 --seed 7"
-    faults = "--loss 10 --repeats 20 --crashes 50 --dead-nodes 1"
-    expect run_command("{studio} {faults} --quiet") == CommandResult { stdout: expected }
-  })
+  studio = "--pages 4 --assistants 2 --readers 3 --nodes 6 --seed 7"
+  faults = "--loss 10 --repeats 20 --crashes 50 --dead-nodes 1"
+  expect run_tool("{studio} {faults} --quiet") == CommandResult { stdout: expected }
 }
 
-test "a run with no options has the usual studio, and a few faults" with scenarios {
+test "a run with no options has the usual studio, and a few faults" {
   expected = quiet_output(Settings {
     chapter: Chapter { pages: 6, assistants: 3 },
     readers: 2,
@@ -76,33 +91,23 @@ test "a run with no options has the usual studio, and a few faults" with scenari
     faults: Faults { loss: 5, repeats: 5, crashes: 20 },
   })
 
-  with_tool(() => {
-    expect run_command("--quiet") == CommandResult { stdout: expected }
-  })
+  expect run_tool("--quiet") == CommandResult { stdout: expected }
 }
 
-test "--crashes 100 gives a crash for every update" with scenarios {
-  with_tool(() => {
-    expect run_command("--crashes 100 --pages 20 --quiet").stdout
-      .contains("Updates: 100. Crashes: 100.")
-  })
+test "--crashes 100 gives a crash for every update" {
+  expect run_tool("--crashes 100 --pages 20 --quiet").stdout.contains("Updates: 100. Crashes: 100.")
 }
 
-test "a run that loses its majority says so, and exits with 3" with scenarios {
-  with_tool(() => {
-    result = run_command("--dead-nodes 3")
-    expect result.exit_code == 3 and result.stdout.contains("Work has stopped")
-  })
+test "a run that loses its majority says so, and exits with 3" {
+  result = run_tool("--dead-nodes 3")
+  expect result.exit_code == 3 and result.stdout.contains("Work has stopped")
 }
 
-test "a refusal says what's allowed" with scenarios {
-  with_tool(() => {
-    expect run_command("--nodes 0").stderr
-      == "glance: --nodes must be 1 to 4294967295 (see --help)\n"
-  })
+test "a refusal says what's allowed" {
+  expect run_tool("--nodes 0").stderr == "glance: --nodes must be 1 to 4294967295 (see --help)\n"
 }
 
-test "a number that's out of range is refused" with scenarios {
+test "a number that's out of range is refused" {
   arguments = each(
     "--pages 0",
     "--assistants 0",
@@ -114,977 +119,899 @@ test "a number that's out of range is refused" with scenarios {
     "--crashes 101",
     "--dead-nodes 6",
   )
-  with_tool(() => {
-    result = run_command(arguments)
-    expect result.exit_code == 2 and result.stdout == "" and result.stderr.starts_with("glance: ")
-  })
+  result = run_tool(arguments)
+  expect result.exit_code == 2 and result.stdout == "" and result.stderr.starts_with("glance: ")
 }
 
-fn run_script(options: Str, day: Str) -> CommandResult {
-  write_file("day.txt", "{day}\n")
-  run_command("{options} --script day.txt")
+test "a line that can't happen stops the run, and leaves what was printed" {
+  expect_script(
+    "--pages 1 --assistants 1 --readers 0 --nodes 3",
+    day: """
+      Aki asks
+      Aki finishes
+      Aki inks
+      Node 3 crashes
+
+      Aki reaches 1 2 3
+      """,
+    printed: """
+      1 page, 1 assistant, 0 readers, 3 nodes, seed 1
+          13  Aki gets the view asked for at step 1
+                Aki at update 0: penciled 1
+                Collected (0) (0).
+                The last two match, so the desks stood this way at step 9.
+          14  Aki starts update 1: inked 1
+          15  Node 3 crashes
+      """,
+    refusal: "line 6: Node 3 is down",
+  )
 }
 
-test "a line that can't happen stops the run, and leaves what was printed" with scenarios {
-  day = """
-    Aki asks
-    Aki finishes
-    Aki inks
-    Node 3 crashes
-
-    Aki reaches 1 2 3
-    """
-  printed = """
-    1 page, 1 assistant, 0 readers, 3 nodes, seed 1
-        13  Aki gets the view asked for at step 1
-              Aki at update 0: penciled 1
-              Collected (0) (0).
-              The last two match, so the desks stood this way at step 9.
-        14  Aki starts update 1: inked 1
-        15  Node 3 crashes
-    """
-
-  with_tool(() => {
-    result = run_script("--pages 1 --assistants 1 --readers 0 --nodes 3", day)
-    expect result == CommandResult {
-      exit_code: 2,
-      stdout: "{printed}\n",
-      stderr: "glance: line 6: Node 3 is down\n",
-    }
-  })
+test "a script that names a missing desk prints nothing" {
+  expect_script(
+    "--pages 6 --assistants 3 --readers 2 --nodes 5",
+    day: """
+      Aki asks
+      Aki finishes
+      Reader 3 asks
+      """,
+    refusal: "line 3: the studio has no desk called Reader 3",
+  )
 }
 
-test "a script that names a missing desk prints nothing" with scenarios {
-  day = """
-    Aki asks
-    Aki finishes
-    Reader 3 asks
-    """
-
-  with_tool(() => {
-    result = run_script("--pages 6 --assistants 3 --readers 2 --nodes 5", day)
-    expect result == CommandResult {
-      exit_code: 2,
-      stderr: "glance: line 3: the studio has no desk called Reader 3\n",
-    }
-  })
+test "a script may end with a desk waiting, and the fault options don't touch it" {
+  expect_script(
+    "{lone_assistant} --loss 99 --repeats 99",
+    day: "Aki asks\nAki reaches 1",
+    printed: """
+      1 page, 1 assistant, 0 readers, 1 node, seed 1
+      The script is over. Every view passed the audit.
+      Views: 0. Borrowed: 0. Most collects for one view: 0.
+      Updates: 0. Crashes: 0. Messages: 3. Steps: 3.
+      """,
+  )
 }
 
-test "a script may end with a desk waiting, and the fault options don't touch it" with scenarios {
-  with_tool(() => {
-    expect run_script("{lone_assistant} --loss 99 --repeats 99", "Aki asks\nAki reaches 1")
-      == CommandResult {
-        stdout: "1 page, 1 assistant, 0 readers, 1 node, seed 1\n"
-          + "The script is over. Every view passed the audit.\n"
-          + "Views: 0. Borrowed: 0. Most collects for one view: 0.\n"
-          + "Updates: 0. Crashes: 0. Messages: 3. Steps: 3.\n",
-      }
-  })
-}
-
-test "a script that can't be read is refused" with scenarios {
+test "a script that can't be read is refused" {
   file = each("missing.txt", ".")
-  with_tool(() => {
-    result = run_command("--script {file}")
-    expect result.exit_code == 2 and result.stdout == "" and result.stderr.starts_with("glance: ")
-  })
+  result = run_tool("--script {file}")
+  expect result.exit_code == 2 and result.stdout == "" and result.stderr.starts_with("glance: ")
 }
 
-test "a script can't have dead nodes" with scenarios {
-  with_tool(() => {
-    expect run_script("--dead-nodes 0", "").exit_code == 0
-    expect run_script("--dead-nodes 1", "") == CommandResult {
-      exit_code: 2,
-      stderr: "glance: --dead-nodes can't be used with --script (see --help)\n",
-    }
-  })
+test "a script can't have dead nodes" {
+  expect run_script("--dead-nodes 0", "").exit_code == 0
+  expect run_script("--dead-nodes 1", "") == CommandResult {
+    exit_code: 2,
+    stderr: "glance: --dead-nodes can't be used with --script (see --help)\n",
+  }
 }
 
-test "only a comment may have bytes that aren't UTF-8" with scenarios {
-  with_tool(() => {
-    write_file("day.txt", concat(["Aki asks # caf", [0xe9], "\nAki asks", [0xe9]]))
-    result = run_command("--script day.txt")
-    expect result.exit_code == 2 and result.stdout == "" and result.stderr.contains("line 2: ")
-  })
+test "only a comment may have bytes that aren't UTF-8" {
+  result = run_script("", concat(["Aki asks # caf", [0xe9], "\nAki asks", [0xe9]]))
+  expect result.exit_code == 2 and result.stdout == "" and result.stderr.contains("line 2: ")
 }
 
-test "an update reaches one node, its writer crashes, and two readers ask different nodes"
-    with scenarios {
-  day = """
-    # An update reaches one node, and its writer crashes.
-    Aki asks
-    Aki finishes
-    Aki inks
-    Aki sends to 1
-    Aki crashes
-    show
+test "an update reaches one node, its writer crashes, and two readers ask different nodes" {
+  expect_script(
+    "--pages 2 --assistants 2 --readers 2 --nodes 3",
+    day: """
+      # An update reaches one node, and its writer crashes.
+      Aki asks
+      Aki finishes
+      Aki inks
+      Aki sends to 1
+      Aki crashes
+      show
 
-    Reader 1 asks
-    Reader 1 finishes on 2 3   # misses it
-    Reader 2 asks
-    Reader 2 finishes on 1 2   # finds it
-    Reader 1 asks
-    Reader 1 finishes on 3 2   # can't miss it now
-    Aki restarts
-    Aki  reaches  1 2 3
-    show
-    """
-  printed = """
-    2 pages, 2 assistants, 2 readers, 3 nodes, seed 1
-        13  Aki gets the view asked for at step 1
-              Aki at update 0: penciled 1
-              Ben at update 0: penciled 2
-              Collected (0 0) (0 0).
-              The last two match, so the desks stood this way at step 9.
-        14  Aki starts update 1: inked 1
-        16  Aki's desk crashes
-        16  The studio now
-              Node 1 holds (1 0).
-              Node 2 holds (0 0).
-              Node 3 holds (0 0).
-              A majority holds (0 0).
-              Aki is down, with update 1 unfinished.
-        29  Reader 1 gets the view asked for at step 17
-              Aki at update 0: penciled 1
-              Ben at update 0: penciled 2
-              Collected (0 0) (0 0).
-              The last two match, so the desks stood this way at step 25.
-        42  Reader 2 gets the view asked for at step 30
-              Aki at update 1: inked 1
-              Ben at update 0: penciled 2
-              Collected (1 0) (1 0).
-              The last two match, so the desks stood this way at step 38.
-        55  Reader 1 gets the view asked for at step 43
-              Aki at update 1: inked 1
-              Ben at update 0: penciled 2
-              Collected (1 0) (1 0).
-              The last two match, so the desks stood this way at step 51.
-        56  Aki's desk restarts
-        60  Aki finishes update 1
-        62  The studio now
-              Node 1 holds (1 0).
-              Node 2 holds (1 0).
-              Node 3 holds (1 0).
-              A majority holds (1 0).
-    The script is over. Every view passed the audit.
-    Views: 4. Borrowed: 0. Most collects for one view: 2.
-    Updates: 1. Crashes: 1. Messages: 70. Steps: 62.
-    """
-
-  with_tool(() => {
-    result = run_script("--pages 2 --assistants 2 --readers 2 --nodes 3", day)
-    expect result == CommandResult { stdout: "{printed}\n" }
-  })
+      Reader 1 asks
+      Reader 1 finishes on 2 3   # misses it
+      Reader 2 asks
+      Reader 2 finishes on 1 2   # finds it
+      Reader 1 asks
+      Reader 1 finishes on 3 2   # can't miss it now
+      Aki restarts
+      Aki  reaches  1 2 3
+      show
+      """,
+    printed: """
+      2 pages, 2 assistants, 2 readers, 3 nodes, seed 1
+          13  Aki gets the view asked for at step 1
+                Aki at update 0: penciled 1
+                Ben at update 0: penciled 2
+                Collected (0 0) (0 0).
+                The last two match, so the desks stood this way at step 9.
+          14  Aki starts update 1: inked 1
+          16  Aki's desk crashes
+          16  The studio now
+                Node 1 holds (1 0).
+                Node 2 holds (0 0).
+                Node 3 holds (0 0).
+                A majority holds (0 0).
+                Aki is down, with update 1 unfinished.
+          29  Reader 1 gets the view asked for at step 17
+                Aki at update 0: penciled 1
+                Ben at update 0: penciled 2
+                Collected (0 0) (0 0).
+                The last two match, so the desks stood this way at step 25.
+          42  Reader 2 gets the view asked for at step 30
+                Aki at update 1: inked 1
+                Ben at update 0: penciled 2
+                Collected (1 0) (1 0).
+                The last two match, so the desks stood this way at step 38.
+          55  Reader 1 gets the view asked for at step 43
+                Aki at update 1: inked 1
+                Ben at update 0: penciled 2
+                Collected (1 0) (1 0).
+                The last two match, so the desks stood this way at step 51.
+          56  Aki's desk restarts
+          60  Aki finishes update 1
+          62  The studio now
+                Node 1 holds (1 0).
+                Node 2 holds (1 0).
+                Node 3 holds (1 0).
+                A majority holds (1 0).
+      The script is over. Every view passed the audit.
+      Views: 4. Borrowed: 0. Most collects for one view: 2.
+      Updates: 1. Crashes: 1. Messages: 70. Steps: 62.
+      """,
+  )
 }
 
-test "a scripted reader borrows from an update that only one node holds" with scenarios {
-  day = """
-    Reader 1 asks
-    Reader 1 reaches 1 2
-    Reader 1 reaches 2 3
-    Ben asks
-    Ben finishes
-    Ben inks
-    Ben finishes
-    Ben asks
-    Ben finishes
-    Ben hands on
-    Ben reaches 3
-    show
-    Reader 1 reaches 3 1
-    show
-    """
-  printed = """
-    4 pages, 2 assistants, 1 reader, 3 nodes, seed 1
-        22  Ben gets the view asked for at step 10
-              Aki at update 0: penciled 1-2
-              Ben at update 0: penciled 3-4
-              Collected (0 0) (0 0).
-              The last two match, so the desks stood this way at step 18.
-        23  Ben starts update 1: penciled 4; inked 3
-        27  Ben finishes update 1
-        40  Ben gets the view asked for at step 28
-              Aki at update 0: penciled 1-2
-              Ben at update 1: penciled 4; inked 3
-              Collected (0 1) (0 1).
-              The last two match, so the desks stood this way at step 36.
-        41  Ben starts update 2: penciled 4; handed on 3
-        43  The studio now
-              Node 1 holds (0 1).
-              Node 2 holds (0 1).
-              Node 3 holds (0 2).
-              A majority holds (0 1).
-              Ben is writing update 2, and has heard from 3.
-              Reader 1 is collecting, and has heard from no node.
-        47  Reader 1 gets the view asked for at step 1
-              Aki at update 0: penciled 1-2
-              Ben at update 1: penciled 4; inked 3
-              Collected (0 0) (0 2).
-              Ben went from update 0 to 2, so this view is borrowed from update 2.
-              Ben took it in steps 28-40, within this request. The desks stood this way at step 36.
-        47  The studio now
-              Node 1 holds (0 1).
-              Node 2 holds (0 1).
-              Node 3 holds (0 2).
-              A majority holds (0 1).
-              Ben is writing update 2, and has heard from 3.
-    The script is over. Every view passed the audit.
-    Views: 3. Borrowed: 1. Most collects for one view: 2.
-    Updates: 1. Crashes: 0. Messages: 54. Steps: 47.
-    """
-
-  with_tool(() => {
-    result = run_script("--pages 4 --assistants 2 --readers 1 --nodes 3", day)
-    expect result == CommandResult { stdout: "{printed}\n" }
-  })
+test "a scripted reader borrows from an update that only one node holds" {
+  expect_script(
+    "--pages 4 --assistants 2 --readers 1 --nodes 3",
+    day: """
+      Reader 1 asks
+      Reader 1 reaches 1 2
+      Reader 1 reaches 2 3
+      Ben asks
+      Ben finishes
+      Ben inks
+      Ben finishes
+      Ben asks
+      Ben finishes
+      Ben hands on
+      Ben reaches 3
+      show
+      Reader 1 reaches 3 1
+      show
+      """,
+    printed: """
+      4 pages, 2 assistants, 1 reader, 3 nodes, seed 1
+          22  Ben gets the view asked for at step 10
+                Aki at update 0: penciled 1-2
+                Ben at update 0: penciled 3-4
+                Collected (0 0) (0 0).
+                The last two match, so the desks stood this way at step 18.
+          23  Ben starts update 1: penciled 4; inked 3
+          27  Ben finishes update 1
+          40  Ben gets the view asked for at step 28
+                Aki at update 0: penciled 1-2
+                Ben at update 1: penciled 4; inked 3
+                Collected (0 1) (0 1).
+                The last two match, so the desks stood this way at step 36.
+          41  Ben starts update 2: penciled 4; handed on 3
+          43  The studio now
+                Node 1 holds (0 1).
+                Node 2 holds (0 1).
+                Node 3 holds (0 2).
+                A majority holds (0 1).
+                Ben is writing update 2, and has heard from 3.
+                Reader 1 is collecting, and has heard from no node.
+          47  Reader 1 gets the view asked for at step 1
+                Aki at update 0: penciled 1-2
+                Ben at update 1: penciled 4; inked 3
+                Collected (0 0) (0 2).
+                Ben went from update 0 to 2, so this view is borrowed from update 2.
+                Ben took it in steps 28-40, within this request. The desks stood this way at step 36.
+          47  The studio now
+                Node 1 holds (0 1).
+                Node 2 holds (0 1).
+                Node 3 holds (0 2).
+                A majority holds (0 1).
+                Ben is writing update 2, and has heard from 3.
+      The script is over. Every view passed the audit.
+      Views: 3. Borrowed: 1. Most collects for one view: 2.
+      Updates: 1. Crashes: 0. Messages: 54. Steps: 47.
+      """,
+  )
 }
 
-test "replies from before a crash are heard, and count for nothing" with scenarios {
-  day = """
-    show
-    Reader 1 asks
-    Reader 1 sends to 1 2 3
-    Reader 1 crashes
-    Node 1 crashes
-    show
-    Reader 1 restarts
-    Reader 1 asks
-    Reader 1 sends to 2
-    Reader 1 hears from 1 2 3   # all from before the crash
-    show
-    Reader 1 finishes           # only 3 and 4 are left to reach
-    Aki asks
-    Aki reaches 4 3 2
-    Aki finishes on 4 1 2
-    show
-    Reader 1 hears from 2
-    Reader 1 finishes
-    """
-  printed = """
-    1 page, 1 assistant, 1 reader, 4 nodes, seed 1
-         0  The studio now
-              Node 1 holds (0).
-              Node 2 holds (0).
-              Node 3 holds (0).
-              Node 4 holds (0).
-              A majority holds (0).
-         5  Reader 1's desk crashes
-         6  Node 1 crashes
-         6  The studio now
-              Node 1 holds (0), and is down.
-              Node 2 holds (0).
-              Node 3 holds (0).
-              Node 4 holds (0).
-              A majority holds (0).
-              Reader 1 is down.
-         7  Reader 1's desk restarts
-        12  The studio now
-              Node 1 holds (0), and is down.
-              Node 2 holds (0).
-              Node 3 holds (0).
-              Node 4 holds (0).
-              A majority holds (0).
-              Reader 1 is collecting, and has heard from no node.
-        27  The studio now
-              Node 1 holds (0), and is down.
-              Node 2 holds (0).
-              Node 3 holds (0).
-              Node 4 holds (0).
-              A majority holds (0).
-              Aki is writing back, and has heard from 2 4.
-              Reader 1 is collecting, and has heard from 3 4.
-        40  Reader 1 gets the view asked for at step 8
-              Aki at update 0: penciled 1
-              Collected (0) (0).
-              The last two match, so the desks stood this way at step 34.
-    The script is over. Every view passed the audit.
-    Views: 1. Borrowed: 0. Most collects for one view: 2.
-    Updates: 0. Crashes: 2. Messages: 41. Steps: 40.
-    """
-
-  with_tool(() => {
-    result = run_script("--pages 1 --assistants 1 --readers 1 --nodes 4", day)
-    expect result == CommandResult { stdout: "{printed}\n" }
-  })
+test "replies from before a crash are heard, and count for nothing" {
+  expect_script(
+    "--pages 1 --assistants 1 --readers 1 --nodes 4",
+    day: """
+      show
+      Reader 1 asks
+      Reader 1 sends to 1 2 3
+      Reader 1 crashes
+      Node 1 crashes
+      show
+      Reader 1 restarts
+      Reader 1 asks
+      Reader 1 sends to 2
+      Reader 1 hears from 1 2 3   # all from before the crash
+      show
+      Reader 1 finishes           # only 3 and 4 are left to reach
+      Aki asks
+      Aki reaches 4 3 2
+      Aki finishes on 4 1 2
+      show
+      Reader 1 hears from 2
+      Reader 1 finishes
+      """,
+    printed: """
+      1 page, 1 assistant, 1 reader, 4 nodes, seed 1
+           0  The studio now
+                Node 1 holds (0).
+                Node 2 holds (0).
+                Node 3 holds (0).
+                Node 4 holds (0).
+                A majority holds (0).
+           5  Reader 1's desk crashes
+           6  Node 1 crashes
+           6  The studio now
+                Node 1 holds (0), and is down.
+                Node 2 holds (0).
+                Node 3 holds (0).
+                Node 4 holds (0).
+                A majority holds (0).
+                Reader 1 is down.
+           7  Reader 1's desk restarts
+          12  The studio now
+                Node 1 holds (0), and is down.
+                Node 2 holds (0).
+                Node 3 holds (0).
+                Node 4 holds (0).
+                A majority holds (0).
+                Reader 1 is collecting, and has heard from no node.
+          27  The studio now
+                Node 1 holds (0), and is down.
+                Node 2 holds (0).
+                Node 3 holds (0).
+                Node 4 holds (0).
+                A majority holds (0).
+                Aki is writing back, and has heard from 2 4.
+                Reader 1 is collecting, and has heard from 3 4.
+          40  Reader 1 gets the view asked for at step 8
+                Aki at update 0: penciled 1
+                Collected (0) (0).
+                The last two match, so the desks stood this way at step 34.
+      The script is over. Every view passed the audit.
+      Views: 1. Borrowed: 0. Most collects for one view: 2.
+      Updates: 0. Crashes: 2. Messages: 41. Steps: 40.
+      """,
+  )
 }
 
-test "a quiet script takes a page through every chore, and hides `show`" with scenarios {
-  day = """
-    Aki asks
-    Aki finishes
-    Aki inks
-    Aki finishes
-    Aki asks
-    Aki finishes
-    Aki hands on
-    Aki finishes
-    Ben asks
-    Ben finishes
-    Ben receives
-    Ben finishes
-    Aki asks
-    Aki finishes
-    Aki strikes off
-    Aki finishes
-    Ben asks
-    Ben finishes
-    Ben tones
-    Ben finishes
-    show
-    Assistant 9 asks
-    Assistant 9 finishes
-    """
-  printed = """
-    1 page, 9 assistants, 0 readers, 3 nodes, seed 1
-    The script is over. Every view passed the audit.
-    Views: 6. Borrowed: 0. Most collects for one view: 2.
-    Updates: 5. Crashes: 0. Messages: 115. Steps: 103.
-    """
-
-  with_tool(() => {
-    result = run_script("--pages 1 --assistants 9 --readers 0 --nodes 3 --quiet", day)
-    expect result == CommandResult { stdout: "{printed}\n" }
-  })
+test "a quiet script takes a page through every chore, and hides `show`" {
+  expect_script(
+    "--pages 1 --assistants 9 --readers 0 --nodes 3 --quiet",
+    day: """
+      Aki asks
+      Aki finishes
+      Aki inks
+      Aki finishes
+      Aki asks
+      Aki finishes
+      Aki hands on
+      Aki finishes
+      Ben asks
+      Ben finishes
+      Ben receives
+      Ben finishes
+      Aki asks
+      Aki finishes
+      Aki strikes off
+      Aki finishes
+      Ben asks
+      Ben finishes
+      Ben tones
+      Ben finishes
+      show
+      Assistant 9 asks
+      Assistant 9 finishes
+      """,
+    printed: """
+      1 page, 9 assistants, 0 readers, 3 nodes, seed 1
+      The script is over. Every view passed the audit.
+      Views: 6. Borrowed: 0. Most collects for one view: 2.
+      Updates: 5. Crashes: 0. Messages: 115. Steps: 103.
+      """,
+  )
 }
 
-test "an assistant can only do what their own view allows" with scenarios {
-  day = """
-    Aki asks
-    Aki finishes
-    Aki inks
-    Aki finishes
-    Aki asks
-    Aki finishes
-    Aki hands on
-    Aki finishes
-    Aki asks
-    Aki finishes
-    Ben asks
-    Ben finishes
-    Ben receives
-    Ben finishes
-    # Aki's view is from before Ben had the page.
-    Aki strikes off
-    show
-    """
-  printed = """
-    1 page, 2 assistants, 0 readers, 1 node, seed 1
-         7  Aki gets the view asked for at step 1
-              Aki at update 0: penciled 1
-              Ben at update 0: no pages
-              Collected (0 0) (0 0).
-              The last two match, so the desks stood this way at step 5.
-         8  Aki starts update 1: inked 1
-        10  Aki finishes update 1
-        17  Aki gets the view asked for at step 11
-              Aki at update 1: inked 1
-              Ben at update 0: no pages
-              Collected (1 0) (1 0).
-              The last two match, so the desks stood this way at step 15.
-        18  Aki starts update 2: handed on 1
-        20  Aki finishes update 2
-        27  Aki gets the view asked for at step 21
-              Aki at update 2: handed on 1
-              Ben at update 0: no pages
-              Collected (2 0) (2 0).
-              The last two match, so the desks stood this way at step 25.
-        34  Ben gets the view asked for at step 28
-              Aki at update 2: handed on 1
-              Ben at update 0: no pages
-              Collected (2 0) (2 0).
-              The last two match, so the desks stood this way at step 32.
-        35  Ben starts update 1: received 1
-        37  Ben finishes update 1
-    """
-
-  with_tool(() => {
-    result = run_script("--pages 1 --assistants 2 --readers 0 --nodes 1", day)
-    expect result == CommandResult {
-      exit_code: 2,
-      stdout: "{printed}\n",
-      stderr: "glance: line 16: Aki's view shows no page that its toner has received, ready to strike off\n",
-    }
-  })
+test "an assistant can only do what their own view allows" {
+  expect_script(
+    "--pages 1 --assistants 2 --readers 0 --nodes 1",
+    day: """
+      Aki asks
+      Aki finishes
+      Aki inks
+      Aki finishes
+      Aki asks
+      Aki finishes
+      Aki hands on
+      Aki finishes
+      Aki asks
+      Aki finishes
+      Ben asks
+      Ben finishes
+      Ben receives
+      Ben finishes
+      # Aki's view is from before Ben had the page.
+      Aki strikes off
+      show
+      """,
+    printed: """
+      1 page, 2 assistants, 0 readers, 1 node, seed 1
+           7  Aki gets the view asked for at step 1
+                Aki at update 0: penciled 1
+                Ben at update 0: no pages
+                Collected (0 0) (0 0).
+                The last two match, so the desks stood this way at step 5.
+           8  Aki starts update 1: inked 1
+          10  Aki finishes update 1
+          17  Aki gets the view asked for at step 11
+                Aki at update 1: inked 1
+                Ben at update 0: no pages
+                Collected (1 0) (1 0).
+                The last two match, so the desks stood this way at step 15.
+          18  Aki starts update 2: handed on 1
+          20  Aki finishes update 2
+          27  Aki gets the view asked for at step 21
+                Aki at update 2: handed on 1
+                Ben at update 0: no pages
+                Collected (2 0) (2 0).
+                The last two match, so the desks stood this way at step 25.
+          34  Ben gets the view asked for at step 28
+                Aki at update 2: handed on 1
+                Ben at update 0: no pages
+                Collected (2 0) (2 0).
+                The last two match, so the desks stood this way at step 32.
+          35  Ben starts update 1: received 1
+          37  Ben finishes update 1
+      """,
+    refusal: "line 16: Aki's view shows no page that its toner has received, ready to strike off",
+  )
 }
 
-test "play follows the seed and the fault options" with scenarios {
-  day = """
-    # Nothing of my own.
-    play
-    """
-  printed = """
-    6 pages, 3 assistants, 2 readers, 5 nodes, seed 7
-    The chapter is finished. Every view passed the audit.
-    Views: 54. Borrowed: 13. Most collects for one view: 5.
-    Updates: 30. Crashes: 25. Messages: 3578. Steps: 4057.
-    """
-
-  with_tool(() => {
-    result = run_script(
-      "--pages 6 --assistants 3 --readers 2 --nodes 5 --seed 7 --loss 30 --crashes 80 --quiet",
-      day,
-    )
-    expect result == CommandResult { stdout: "{printed}\n" }
-  })
+test "play follows the seed and the fault options" {
+  expect_script(
+    "--pages 6 --assistants 3 --readers 2 --nodes 5 --seed 7 --loss 30 --crashes 80 --quiet",
+    day: """
+      # Nothing of my own.
+      play
+      """,
+    printed: """
+      6 pages, 3 assistants, 2 readers, 5 nodes, seed 7
+      The chapter is finished. Every view passed the audit.
+      Views: 54. Borrowed: 13. Most collects for one view: 5.
+      Updates: 30. Crashes: 25. Messages: 3578. Steps: 4057.
+      """,
+  )
 }
 
-test "play alone gives the same run as no script" with scenarios {
+test "play alone gives the same run as no script" {
   options = "--pages 2 --seed {each(1..=3)} --loss 20 --crashes 60"
-  with_tool(() => { expect run_script(options, "play") == run_command(options) })
+  expect run_script(options, "play") == run_tool(options)
 }
 
-test "a reader gives up while two nodes are down, and asks again later" with scenarios {
-  day = """
-    # Two nodes are down, so the reader stops waiting, and tries again later.
-    Node 2 crashes
-    Node 3 crashes
-    Reader 1 asks
-    Reader 1 finishes
-    show
-    Reader 1 gives up
-    show
-    Node 3 restarts
-    Reader 1 asks
-    Reader 1 finishes
-    """
-  printed = """
-    2 pages, 2 assistants, 1 reader, 3 nodes, seed 1
-         1  Node 2 crashes
-         2  Node 3 crashes
-         5  The studio now
-              Node 1 holds (0 0).
-              Node 2 holds (0 0), and is down.
-              Node 3 holds (0 0), and is down.
-              A majority holds (0 0).
-              Reader 1 is collecting, and has heard from 1.
-         6  Reader 1 gives up the view asked for at step 3
-         6  The studio now
-              Node 1 holds (0 0).
-              Node 2 holds (0 0), and is down.
-              Node 3 holds (0 0), and is down.
-              A majority holds (0 0).
-         7  Node 3 restarts
-        20  Reader 1 gets the view asked for at step 8
-              Aki at update 0: penciled 1
-              Ben at update 0: penciled 2
-              Collected (0 0) (0 0).
-              The last two match, so the desks stood this way at step 16.
-    The script is over. Every view passed the audit.
-    Views: 1. Borrowed: 0. Most collects for one view: 2.
-    Updates: 0. Crashes: 2. Messages: 19. Steps: 20.
-    """
-
-  with_tool(() => {
-    result = run_script("--pages 2 --assistants 2 --readers 1 --nodes 3", day)
-    expect result == CommandResult { stdout: "{printed}\n" }
-  })
+test "a reader gives up while two nodes are down, and asks again later" {
+  expect_script(
+    "--pages 2 --assistants 2 --readers 1 --nodes 3",
+    day: """
+      # Two nodes are down, so the reader stops waiting, and tries again later.
+      Node 2 crashes
+      Node 3 crashes
+      Reader 1 asks
+      Reader 1 finishes
+      show
+      Reader 1 gives up
+      show
+      Node 3 restarts
+      Reader 1 asks
+      Reader 1 finishes
+      """,
+    printed: """
+      2 pages, 2 assistants, 1 reader, 3 nodes, seed 1
+           1  Node 2 crashes
+           2  Node 3 crashes
+           5  The studio now
+                Node 1 holds (0 0).
+                Node 2 holds (0 0), and is down.
+                Node 3 holds (0 0), and is down.
+                A majority holds (0 0).
+                Reader 1 is collecting, and has heard from 1.
+           6  Reader 1 gives up the view asked for at step 3
+           6  The studio now
+                Node 1 holds (0 0).
+                Node 2 holds (0 0), and is down.
+                Node 3 holds (0 0), and is down.
+                A majority holds (0 0).
+           7  Node 3 restarts
+          20  Reader 1 gets the view asked for at step 8
+                Aki at update 0: penciled 1
+                Ben at update 0: penciled 2
+                Collected (0 0) (0 0).
+                The last two match, so the desks stood this way at step 16.
+      The script is over. Every view passed the audit.
+      Views: 1. Borrowed: 0. Most collects for one view: 2.
+      Updates: 0. Crashes: 2. Messages: 19. Steps: 20.
+      """,
+  )
 }
 
-test "late replies to a given-up request count for nothing" with scenarios {
-  day = """
-    Reader 1 asks
-    Reader 1 reaches 1 2
-    Reader 1 reaches 1 2
-    Reader 1 sends to 1 2
-    Reader 1 gives up
-    Reader 1 hears from 1   # too late
-    Reader 1 asks
-    Reader 1 hears from 2   # not for this request
-    show
-    Reader 1 finishes
-    """
-  printed = """
-    1 page, 1 assistant, 1 reader, 3 nodes, seed 1
-        12  Reader 1 gives up the view asked for at step 1
-        15  The studio now
-              Node 1 holds (0).
-              Node 2 holds (0).
-              Node 3 holds (0).
-              A majority holds (0).
-              Reader 1 is collecting, and has heard from no node.
-        27  Reader 1 gets the view asked for at step 14
-              Aki at update 0: penciled 1
-              Collected (0) (0).
-              The last two match, so the desks stood this way at step 23.
-    The script is over. Every view passed the audit.
-    Views: 1. Borrowed: 0. Most collects for one view: 2.
-    Updates: 0. Crashes: 0. Messages: 30. Steps: 27.
-    """
-
-  with_tool(() => {
-    result = run_script("--pages 1 --assistants 1 --readers 1 --nodes 3", day)
-    expect result == CommandResult { stdout: "{printed}\n" }
-  })
+test "late replies to a given-up request count for nothing" {
+  expect_script(
+    "--pages 1 --assistants 1 --readers 1 --nodes 3",
+    day: """
+      Reader 1 asks
+      Reader 1 reaches 1 2
+      Reader 1 reaches 1 2
+      Reader 1 sends to 1 2
+      Reader 1 gives up
+      Reader 1 hears from 1   # too late
+      Reader 1 asks
+      Reader 1 hears from 2   # not for this request
+      show
+      Reader 1 finishes
+      """,
+    printed: """
+      1 page, 1 assistant, 1 reader, 3 nodes, seed 1
+          12  Reader 1 gives up the view asked for at step 1
+          15  The studio now
+                Node 1 holds (0).
+                Node 2 holds (0).
+                Node 3 holds (0).
+                A majority holds (0).
+                Reader 1 is collecting, and has heard from no node.
+          27  Reader 1 gets the view asked for at step 14
+                Aki at update 0: penciled 1
+                Collected (0) (0).
+                The last two match, so the desks stood this way at step 23.
+      The script is over. Every view passed the audit.
+      Views: 1. Borrowed: 0. Most collects for one view: 2.
+      Updates: 0. Crashes: 0. Messages: 30. Steps: 27.
+      """,
+  )
 }
 
-test "an assistant gives up an update that every node holds, and moves on" with scenarios {
-  day = """
-    # The replies are slow, and Aki moves on.
-    Aki asks
-    Aki finishes
-    Aki inks
-    Aki sends to 1 2 3
-    Aki hears from 1
-    Aki gives up
-    Aki hears from 2 3
-    show
-    Aki asks
-    Aki finishes
-    Aki inks
-    Aki finishes
-    Reader 1 asks
-    Reader 1 finishes
-    """
-  printed = """
-    4 pages, 2 assistants, 1 reader, 3 nodes, seed 1
-        13  Aki gets the view asked for at step 1
-              Aki at update 0: penciled 1-2
-              Ben at update 0: penciled 3-4
-              Collected (0 0) (0 0).
-              The last two match, so the desks stood this way at step 9.
-        14  Aki starts update 1: penciled 2; inked 1
-        19  Aki gives up update 1
-        21  The studio now
-              Node 1 holds (1 0).
-              Node 2 holds (1 0).
-              Node 3 holds (1 0).
-              A majority holds (1 0).
-        34  Aki gets the view asked for at step 22
-              Aki at update 1: penciled 2; inked 1
-              Ben at update 0: penciled 3-4
-              Collected (1 0) (1 0).
-              The last two match, so the desks stood this way at step 30.
-        35  Aki starts update 2: inked 1-2
-        39  Aki finishes update 2
-        52  Reader 1 gets the view asked for at step 40
-              Aki at update 2: inked 1-2
-              Ben at update 0: penciled 3-4
-              Collected (2 0) (2 0).
-              The last two match, so the desks stood this way at step 48.
-    The script is over. Every view passed the audit.
-    Views: 3. Borrowed: 0. Most collects for one view: 2.
-    Updates: 1. Crashes: 0. Messages: 56. Steps: 52.
-    """
-
-  with_tool(() => {
-    result = run_script("--pages 4 --assistants 2 --readers 1 --nodes 3", day)
-    expect result == CommandResult { stdout: "{printed}\n" }
-  })
+test "an assistant gives up an update that every node holds, and moves on" {
+  expect_script(
+    "--pages 4 --assistants 2 --readers 1 --nodes 3",
+    day: """
+      # The replies are slow, and Aki moves on.
+      Aki asks
+      Aki finishes
+      Aki inks
+      Aki sends to 1 2 3
+      Aki hears from 1
+      Aki gives up
+      Aki hears from 2 3
+      show
+      Aki asks
+      Aki finishes
+      Aki inks
+      Aki finishes
+      Reader 1 asks
+      Reader 1 finishes
+      """,
+    printed: """
+      4 pages, 2 assistants, 1 reader, 3 nodes, seed 1
+          13  Aki gets the view asked for at step 1
+                Aki at update 0: penciled 1-2
+                Ben at update 0: penciled 3-4
+                Collected (0 0) (0 0).
+                The last two match, so the desks stood this way at step 9.
+          14  Aki starts update 1: penciled 2; inked 1
+          19  Aki gives up update 1
+          21  The studio now
+                Node 1 holds (1 0).
+                Node 2 holds (1 0).
+                Node 3 holds (1 0).
+                A majority holds (1 0).
+          34  Aki gets the view asked for at step 22
+                Aki at update 1: penciled 2; inked 1
+                Ben at update 0: penciled 3-4
+                Collected (1 0) (1 0).
+                The last two match, so the desks stood this way at step 30.
+          35  Aki starts update 2: inked 1-2
+          39  Aki finishes update 2
+          52  Reader 1 gets the view asked for at step 40
+                Aki at update 2: inked 1-2
+                Ben at update 0: penciled 3-4
+                Collected (2 0) (2 0).
+                The last two match, so the desks stood this way at step 48.
+      The script is over. Every view passed the audit.
+      Views: 3. Borrowed: 0. Most collects for one view: 2.
+      Updates: 1. Crashes: 0. Messages: 56. Steps: 52.
+      """,
+  )
 }
 
-test "a crash and a restart don't resume a given-up update" with scenarios {
-  day = """
-    Aki asks
-    Aki finishes
-    Aki inks
-    Aki sends to 1
-    Aki gives up
-    Aki crashes
-    show
-    Aki restarts
-    show
-    """
-  printed = """
-    1 page, 1 assistant, 0 readers, 1 node, seed 1
-         7  Aki gets the view asked for at step 1
-              Aki at update 0: penciled 1
-              Collected (0) (0).
-              The last two match, so the desks stood this way at step 5.
-         8  Aki starts update 1: inked 1
-        10  Aki gives up update 1
-        11  Aki's desk crashes
-        11  The studio now
-              Node 1 holds (1).
-              A majority holds (1).
-              Aki is down.
-        12  Aki's desk restarts
-        12  The studio now
-              Node 1 holds (1).
-              A majority holds (1).
-    The script is over. Every view passed the audit.
-    Views: 1. Borrowed: 0. Most collects for one view: 2.
-    Updates: 0. Crashes: 1. Messages: 8. Steps: 12.
-    """
-
-  with_tool(() => {
-    result = run_script("--pages 1 --assistants 1 --readers 0 --nodes 1", day)
-    expect result == CommandResult { stdout: "{printed}\n" }
-  })
+test "a crash and a restart don't resume a given-up update" {
+  expect_script(
+    "--pages 1 --assistants 1 --readers 0 --nodes 1",
+    day: """
+      Aki asks
+      Aki finishes
+      Aki inks
+      Aki sends to 1
+      Aki gives up
+      Aki crashes
+      show
+      Aki restarts
+      show
+      """,
+    printed: """
+      1 page, 1 assistant, 0 readers, 1 node, seed 1
+           7  Aki gets the view asked for at step 1
+                Aki at update 0: penciled 1
+                Collected (0) (0).
+                The last two match, so the desks stood this way at step 5.
+           8  Aki starts update 1: inked 1
+          10  Aki gives up update 1
+          11  Aki's desk crashes
+          11  The studio now
+                Node 1 holds (1).
+                A majority holds (1).
+                Aki is down.
+          12  Aki's desk restarts
+          12  The studio now
+                Node 1 holds (1).
+                A majority holds (1).
+      The script is over. Every view passed the audit.
+      Views: 1. Borrowed: 0. Most collects for one view: 2.
+      Updates: 0. Crashes: 1. Messages: 8. Steps: 12.
+      """,
+  )
 }
 
-test "an assistant who gives up a request has no view" with scenarios {
-  day = """
-    Ben asks
-    Ben finishes
-    Ben asks
-    Ben reaches 1
-    show
-    Ben gives up
-    Ben inks
-    """
-  printed = """
-    2 pages, 2 assistants, 0 readers, 1 node, seed 1
-         7  Ben gets the view asked for at step 1
-              Aki at update 0: penciled 1
-              Ben at update 0: penciled 2
-              Collected (0 0) (0 0).
-              The last two match, so the desks stood this way at step 5.
-        10  The studio now
-              Node 1 holds (0 0).
-              A majority holds (0 0).
-              Ben is writing back, and has heard from no node.
-        11  Ben gives up the view asked for at step 8
-    """
-
-  with_tool(() => {
-    result = run_script("--pages 2 --assistants 2 --readers 0 --nodes 1", day)
-    expect result == CommandResult {
-      exit_code: 2,
-      stdout: "{printed}\n",
-      stderr: "glance: line 7: Ben needs a fresh view before starting an update\n",
-    }
-  })
+test "an assistant who gives up a request has no view" {
+  expect_script(
+    "--pages 2 --assistants 2 --readers 0 --nodes 1",
+    day: """
+      Ben asks
+      Ben finishes
+      Ben asks
+      Ben reaches 1
+      show
+      Ben gives up
+      Ben inks
+      """,
+    printed: """
+      2 pages, 2 assistants, 0 readers, 1 node, seed 1
+           7  Ben gets the view asked for at step 1
+                Aki at update 0: penciled 1
+                Ben at update 0: penciled 2
+                Collected (0 0) (0 0).
+                The last two match, so the desks stood this way at step 5.
+          10  The studio now
+                Node 1 holds (0 0).
+                A majority holds (0 0).
+                Ben is writing back, and has heard from no node.
+          11  Ben gives up the view asked for at step 8
+      """,
+    refusal: "line 7: Ben needs a fresh view before starting an update",
+  )
 }
 
-test "a desk that isn't waiting can't give up" with scenarios {
-  day = """
-    Reader 1 asks
-    Reader 1 gives up
-    Reader 1 gives up
-    """
-  printed = """
-    1 page, 1 assistant, 1 reader, 3 nodes, seed 1
-         2  Reader 1 gives up the view asked for at step 1
-    """
-
-  with_tool(() => {
-    result = run_script("--pages 1 --assistants 1 --readers 1 --nodes 3", day)
-    expect result == CommandResult {
-      exit_code: 2,
-      stdout: "{printed}\n",
-      stderr: "glance: line 3: Reader 1 isn't waiting for the nodes\n",
-    }
-  })
+test "a desk that isn't waiting can't give up" {
+  expect_script(
+    "--pages 1 --assistants 1 --readers 1 --nodes 3",
+    day: """
+      Reader 1 asks
+      Reader 1 gives up
+      Reader 1 gives up
+      """,
+    printed: """
+      1 page, 1 assistant, 1 reader, 3 nodes, seed 1
+           2  Reader 1 gives up the view asked for at step 1
+      """,
+    refusal: "line 3: Reader 1 isn't waiting for the nodes",
+  )
 }
 
-test "a desk that's down can't give up" with scenarios {
-  day = """
-    Aki asks
-    Aki crashes
-    Aki gives up
-    """
-  printed = """
-    1 page, 1 assistant, 0 readers, 3 nodes, seed 1
-         2  Aki's desk crashes
-    """
-
-  with_tool(() => {
-    result = run_script("--pages 1 --assistants 1 --readers 0 --nodes 3", day)
-    expect result == CommandResult {
-      exit_code: 2,
-      stdout: "{printed}\n",
-      stderr: "glance: line 3: Aki's desk is down\n",
-    }
-  })
+test "a desk that's down can't give up" {
+  expect_script(
+    "--pages 1 --assistants 1 --readers 0 --nodes 3",
+    day: """
+      Aki asks
+      Aki crashes
+      Aki gives up
+      """,
+    printed: """
+      1 page, 1 assistant, 0 readers, 3 nodes, seed 1
+           2  Aki's desk crashes
+      """,
+    refusal: "line 3: Aki's desk is down",
+  )
 }
 
-test "a quiet script hides giving up" with scenarios {
-  day = """
-    Assistant 9 asks
-    Assistant 9 gives up
-    Assistant 9 asks
-    Assistant 9 finishes
-    """
-  printed = """
-    1 page, 9 assistants, 0 readers, 3 nodes, seed 1
-    The script is over. Every view passed the audit.
-    Views: 1. Borrowed: 0. Most collects for one view: 2.
-    Updates: 0. Crashes: 0. Messages: 18. Steps: 15.
-    """
-
-  with_tool(() => {
-    result = run_script("--pages 1 --assistants 9 --readers 0 --nodes 3 --quiet", day)
-    expect result == CommandResult { stdout: "{printed}\n" }
-  })
+test "a quiet script hides giving up" {
+  expect_script(
+    "--pages 1 --assistants 9 --readers 0 --nodes 3 --quiet",
+    day: """
+      Assistant 9 asks
+      Assistant 9 gives up
+      Assistant 9 asks
+      Assistant 9 finishes
+      """,
+    printed: """
+      1 page, 9 assistants, 0 readers, 3 nodes, seed 1
+      The script is over. Every view passed the audit.
+      Views: 1. Borrowed: 0. Most collects for one view: 2.
+      Updates: 0. Crashes: 0. Messages: 18. Steps: 15.
+      """,
+  )
 }
 
-test "an update that's given up before it reaches a node can be started again" with scenarios {
-  day = """
-    Aki asks
-    Aki finishes
-    Aki inks
-    Aki gives up
-    Aki asks
-    Aki finishes
-    Aki inks
-    Aki finishes
-    """
-  printed = """
-    1 page, 1 assistant, 0 readers, 1 node, seed 1
-         7  Aki gets the view asked for at step 1
-              Aki at update 0: penciled 1
-              Collected (0) (0).
-              The last two match, so the desks stood this way at step 5.
-         8  Aki starts update 1: inked 1
-         9  Aki gives up update 1
-        16  Aki gets the view asked for at step 10
-              Aki at update 0: penciled 1
-              Collected (0) (0).
-              The last two match, so the desks stood this way at step 14.
-        17  Aki starts update 1: inked 1
-        19  Aki finishes update 1
-    The script is over. Every view passed the audit.
-    Views: 2. Borrowed: 0. Most collects for one view: 2.
-    Updates: 1. Crashes: 0. Messages: 15. Steps: 19.
-    """
-
-  with_tool(() => {
-    result = run_script("--pages 1 --assistants 1 --readers 0 --nodes 1", day)
-    expect result == CommandResult { stdout: "{printed}\n" }
-  })
+test "an update that's given up before it reaches a node can be started again" {
+  expect_script(
+    "--pages 1 --assistants 1 --readers 0 --nodes 1",
+    day: """
+      Aki asks
+      Aki finishes
+      Aki inks
+      Aki gives up
+      Aki asks
+      Aki finishes
+      Aki inks
+      Aki finishes
+      """,
+    printed: """
+      1 page, 1 assistant, 0 readers, 1 node, seed 1
+           7  Aki gets the view asked for at step 1
+                Aki at update 0: penciled 1
+                Collected (0) (0).
+                The last two match, so the desks stood this way at step 5.
+           8  Aki starts update 1: inked 1
+           9  Aki gives up update 1
+          16  Aki gets the view asked for at step 10
+                Aki at update 0: penciled 1
+                Collected (0) (0).
+                The last two match, so the desks stood this way at step 14.
+          17  Aki starts update 1: inked 1
+          19  Aki finishes update 1
+      The script is over. Every view passed the audit.
+      Views: 2. Borrowed: 0. Most collects for one view: 2.
+      Updates: 1. Crashes: 0. Messages: 15. Steps: 19.
+      """,
+  )
 }
 
-test "an update that follows a given-up one doesn't lend when it's only two past" with scenarios {
-  day = """
-    Aki asks
-    Aki finishes
-    Aki inks
-    Aki sends to 1
-    Aki gives up
-    Reader 1 asks
-    Aki asks
-    Reader 1 reaches 2 3
-    Aki finishes
-    Aki inks
-    Aki finishes
-    Reader 1 finishes
-    """
-  printed = """
-    3 pages, 1 assistant, 1 reader, 3 nodes, seed 1
-        13  Aki gets the view asked for at step 1
-              Aki at update 0: penciled 1-3
-              Collected (0) (0).
-              The last two match, so the desks stood this way at step 9.
-        14  Aki starts update 1: penciled 2-3; inked 1
-        16  Aki gives up update 1
-        34  Aki gets the view asked for at step 18
-              Aki at update 1: penciled 2-3; inked 1
-              Collected (1) (1).
-              The last two match, so the desks stood this way at step 30.
-        35  Aki starts update 2: penciled 3; inked 1-2
-        39  Aki finishes update 2
-        55  Reader 1 gets the view asked for at step 17
-              Aki at update 2: penciled 3; inked 1-2
-              Collected (0) (2) (2).
-              The last two match, so the desks stood this way at step 51.
-    The script is over. Every view passed the audit.
-    Views: 3. Borrowed: 0. Most collects for one view: 3.
-    Updates: 1. Crashes: 0. Messages: 64. Steps: 55.
-    """
-
-  with_tool(() => {
-    result = run_script("--pages 3 --assistants 1 --readers 1 --nodes 3", day)
-    expect result == CommandResult { stdout: "{printed}\n" }
-  })
+test "an update that follows a given-up one doesn't lend when it's only two past" {
+  expect_script(
+    "--pages 3 --assistants 1 --readers 1 --nodes 3",
+    day: """
+      Aki asks
+      Aki finishes
+      Aki inks
+      Aki sends to 1
+      Aki gives up
+      Reader 1 asks
+      Aki asks
+      Reader 1 reaches 2 3
+      Aki finishes
+      Aki inks
+      Aki finishes
+      Reader 1 finishes
+      """,
+    printed: """
+      3 pages, 1 assistant, 1 reader, 3 nodes, seed 1
+          13  Aki gets the view asked for at step 1
+                Aki at update 0: penciled 1-3
+                Collected (0) (0).
+                The last two match, so the desks stood this way at step 9.
+          14  Aki starts update 1: penciled 2-3; inked 1
+          16  Aki gives up update 1
+          34  Aki gets the view asked for at step 18
+                Aki at update 1: penciled 2-3; inked 1
+                Collected (1) (1).
+                The last two match, so the desks stood this way at step 30.
+          35  Aki starts update 2: penciled 3; inked 1-2
+          39  Aki finishes update 2
+          55  Reader 1 gets the view asked for at step 17
+                Aki at update 2: penciled 3; inked 1-2
+                Collected (0) (2) (2).
+                The last two match, so the desks stood this way at step 51.
+      The script is over. Every view passed the audit.
+      Views: 3. Borrowed: 0. Most collects for one view: 3.
+      Updates: 1. Crashes: 0. Messages: 64. Steps: 55.
+      """,
+  )
 }
 
-test "a reader can't tell which of two desks asked first" with scenarios {
+test "a reader can't tell which of two desks asked first" {
   given_up = "Aki asks\nAki finishes\nAki inks\nAki sends to 1\nAki gives up"
   asks = each("Reader 1 asks\nAki asks", "Aki asks\nReader 1 asks")
   rest = "Reader 1 reaches 2 3\nAki finishes\nAki inks\nAki finishes\nReader 1 finishes"
-  with_tool(() => {
-    day = "{given_up}\n{asks}\n{rest}"
-    result = run_script("--pages 3 --assistants 1 --readers 1 --nodes 3", day)
-    expect result.stdout.lines().last_where(line => line.contains("Collected"))?.trim()
-      == "Collected (0) (2) (2)."
-  })
+  day = "{given_up}\n{asks}\n{rest}"
+  result = run_script("--pages 3 --assistants 1 --readers 1 --nodes 3", day)
+  expect result.stdout.lines().last_where(line => line.contains("Collected"))?.trim()
+    == "Collected (0) (2) (2)."
 }
 
-test "an update that's three past lends, though the two before it were given up" with scenarios {
-  day = """
-    Aki asks
-    Aki finishes
-    Aki inks
-    Aki sends to 1
-    Aki gives up
-    Reader 1 asks
-    Reader 1 reaches 2 3
-    Aki asks
-    Aki finishes
-    Aki inks
-    Aki sends to 1
-    Aki gives up
-    Aki asks
-    Aki finishes
-    Aki inks
-    Aki finishes
-    Reader 1 finishes
-    """
-  printed = """
-    3 pages, 1 assistant, 1 reader, 3 nodes, seed 1
-        13  Aki gets the view asked for at step 1
-              Aki at update 0: penciled 1-3
-              Collected (0) (0).
-              The last two match, so the desks stood this way at step 9.
-        14  Aki starts update 1: penciled 2-3; inked 1
-        16  Aki gives up update 1
-        34  Aki gets the view asked for at step 22
-              Aki at update 1: penciled 2-3; inked 1
-              Collected (1) (1).
-              The last two match, so the desks stood this way at step 30.
-        35  Aki starts update 2: penciled 3; inked 1-2
-        37  Aki gives up update 2
-        50  Aki gets the view asked for at step 38
-              Aki at update 2: penciled 3; inked 1-2
-              Collected (2) (2).
-              The last two match, so the desks stood this way at step 46.
-        51  Aki starts update 3: inked 1-3
-        55  Aki finishes update 3
-        63  Reader 1 gets the view asked for at step 17
-              Aki at update 2: penciled 3; inked 1-2
-              Collected (0) (3).
-              Aki went from update 0 to 3, so this view is borrowed from update 3.
-              Aki took it in steps 38-50, within this request. The desks stood this way at step 46.
-    The script is over. Every view passed the audit.
-    Views: 4. Borrowed: 1. Most collects for one view: 2.
-    Updates: 1. Crashes: 0. Messages: 73. Steps: 63.
-    """
-
-  with_tool(() => {
-    result = run_script("--pages 3 --assistants 1 --readers 1 --nodes 3", day)
-    expect result == CommandResult { stdout: "{printed}\n" }
-  })
+test "an update that's three past lends, though the two before it were given up" {
+  expect_script(
+    "--pages 3 --assistants 1 --readers 1 --nodes 3",
+    day: """
+      Aki asks
+      Aki finishes
+      Aki inks
+      Aki sends to 1
+      Aki gives up
+      Reader 1 asks
+      Reader 1 reaches 2 3
+      Aki asks
+      Aki finishes
+      Aki inks
+      Aki sends to 1
+      Aki gives up
+      Aki asks
+      Aki finishes
+      Aki inks
+      Aki finishes
+      Reader 1 finishes
+      """,
+    printed: """
+      3 pages, 1 assistant, 1 reader, 3 nodes, seed 1
+          13  Aki gets the view asked for at step 1
+                Aki at update 0: penciled 1-3
+                Collected (0) (0).
+                The last two match, so the desks stood this way at step 9.
+          14  Aki starts update 1: penciled 2-3; inked 1
+          16  Aki gives up update 1
+          34  Aki gets the view asked for at step 22
+                Aki at update 1: penciled 2-3; inked 1
+                Collected (1) (1).
+                The last two match, so the desks stood this way at step 30.
+          35  Aki starts update 2: penciled 3; inked 1-2
+          37  Aki gives up update 2
+          50  Aki gets the view asked for at step 38
+                Aki at update 2: penciled 3; inked 1-2
+                Collected (2) (2).
+                The last two match, so the desks stood this way at step 46.
+          51  Aki starts update 3: inked 1-3
+          55  Aki finishes update 3
+          63  Reader 1 gets the view asked for at step 17
+                Aki at update 2: penciled 3; inked 1-2
+                Collected (0) (3).
+                Aki went from update 0 to 3, so this view is borrowed from update 3.
+                Aki took it in steps 38-50, within this request. The desks stood this way at step 46.
+      The script is over. Every view passed the audit.
+      Views: 4. Borrowed: 1. Most collects for one view: 2.
+      Updates: 1. Crashes: 0. Messages: 73. Steps: 63.
+      """,
+  )
 }
 
-test "a given-up update counts as finished once it's repeated and finishes" with scenarios {
-  day = """
-    Aki asks
-    Aki finishes
-    Aki inks
-    Aki sends to 1
-    Aki gives up
-    Reader 1 asks
-    Reader 1 reaches 2 3
-    Aki asks
-    Aki finishes on 2 3
-    Aki inks   # the same update again
-    Aki finishes
-    Aki asks
-    Aki finishes
-    Aki inks
-    Aki finishes
-    Reader 1 finishes
-    """
-  printed = """
-    3 pages, 1 assistant, 1 reader, 3 nodes, seed 1
-        13  Aki gets the view asked for at step 1
-              Aki at update 0: penciled 1-3
-              Collected (0) (0).
-              The last two match, so the desks stood this way at step 9.
-        14  Aki starts update 1: penciled 2-3; inked 1
-        16  Aki gives up update 1
-        34  Aki gets the view asked for at step 22
-              Aki at update 0: penciled 1-3
-              Collected (0) (0).
-              The last two match, so the desks stood this way at step 30.
-        35  Aki starts update 1: penciled 2-3; inked 1
-        39  Aki finishes update 1
-        52  Aki gets the view asked for at step 40
-              Aki at update 1: penciled 2-3; inked 1
-              Collected (1) (1).
-              The last two match, so the desks stood this way at step 48.
-        53  Aki starts update 2: penciled 3; inked 1-2
-        57  Aki finishes update 2
-        65  Reader 1 gets the view asked for at step 17
-              Aki at update 1: penciled 2-3; inked 1
-              Collected (0) (2).
-              Aki went from update 0 to 2, so this view is borrowed from update 2.
-              Aki took it in steps 40-52, within this request. The desks stood this way at step 48.
-    The script is over. Every view passed the audit.
-    Views: 4. Borrowed: 1. Most collects for one view: 2.
-    Updates: 2. Crashes: 0. Messages: 74. Steps: 65.
-    """
-
-  with_tool(() => {
-    result = run_script("--pages 3 --assistants 1 --readers 1 --nodes 3", day)
-    expect result == CommandResult { stdout: "{printed}\n" }
-  })
+test "a given-up update counts as finished once it's repeated and finishes" {
+  expect_script(
+    "--pages 3 --assistants 1 --readers 1 --nodes 3",
+    day: """
+      Aki asks
+      Aki finishes
+      Aki inks
+      Aki sends to 1
+      Aki gives up
+      Reader 1 asks
+      Reader 1 reaches 2 3
+      Aki asks
+      Aki finishes on 2 3
+      Aki inks   # the same update again
+      Aki finishes
+      Aki asks
+      Aki finishes
+      Aki inks
+      Aki finishes
+      Reader 1 finishes
+      """,
+    printed: """
+      3 pages, 1 assistant, 1 reader, 3 nodes, seed 1
+          13  Aki gets the view asked for at step 1
+                Aki at update 0: penciled 1-3
+                Collected (0) (0).
+                The last two match, so the desks stood this way at step 9.
+          14  Aki starts update 1: penciled 2-3; inked 1
+          16  Aki gives up update 1
+          34  Aki gets the view asked for at step 22
+                Aki at update 0: penciled 1-3
+                Collected (0) (0).
+                The last two match, so the desks stood this way at step 30.
+          35  Aki starts update 1: penciled 2-3; inked 1
+          39  Aki finishes update 1
+          52  Aki gets the view asked for at step 40
+                Aki at update 1: penciled 2-3; inked 1
+                Collected (1) (1).
+                The last two match, so the desks stood this way at step 48.
+          53  Aki starts update 2: penciled 3; inked 1-2
+          57  Aki finishes update 2
+          65  Reader 1 gets the view asked for at step 17
+                Aki at update 1: penciled 2-3; inked 1
+                Collected (0) (2).
+                Aki went from update 0 to 2, so this view is borrowed from update 2.
+                Aki took it in steps 40-52, within this request. The desks stood this way at step 48.
+      The script is over. Every view passed the audit.
+      Views: 4. Borrowed: 1. Most collects for one view: 2.
+      Updates: 2. Crashes: 0. Messages: 74. Steps: 65.
+      """,
+  )
 }
 
-test "an assistant who can't lend is passed over for the next who can" with scenarios {
-  day = """
-    Aki asks
-    Aki finishes
-    Aki inks
-    Aki sends to 1
-    Aki gives up
-    Reader 1 asks
-    Reader 1 reaches 2 3
-    Aki asks
-    Aki finishes
-    Aki inks
-    Aki finishes
-    Ben asks
-    Ben finishes
-    Ben inks
-    Ben finishes
-    Ben asks
-    Ben finishes
-    Ben inks
-    Ben finishes
-    Reader 1 finishes
-    """
-  printed = """
-    4 pages, 2 assistants, 1 reader, 3 nodes, seed 1
-        13  Aki gets the view asked for at step 1
-              Aki at update 0: penciled 1-2
-              Ben at update 0: penciled 3-4
-              Collected (0 0) (0 0).
-              The last two match, so the desks stood this way at step 9.
-        14  Aki starts update 1: penciled 2; inked 1
-        16  Aki gives up update 1
-        34  Aki gets the view asked for at step 22
-              Aki at update 1: penciled 2; inked 1
-              Ben at update 0: penciled 3-4
-              Collected (1 0) (1 0).
-              The last two match, so the desks stood this way at step 30.
-        35  Aki starts update 2: inked 1-2
-        39  Aki finishes update 2
-        52  Ben gets the view asked for at step 40
-              Aki at update 2: inked 1-2
-              Ben at update 0: penciled 3-4
-              Collected (2 0) (2 0).
-              The last two match, so the desks stood this way at step 48.
-        53  Ben starts update 1: penciled 4; inked 3
-        57  Ben finishes update 1
-        70  Ben gets the view asked for at step 58
-              Aki at update 2: inked 1-2
-              Ben at update 1: penciled 4; inked 3
-              Collected (2 1) (2 1).
-              The last two match, so the desks stood this way at step 66.
-        71  Ben starts update 2: inked 3-4
-        75  Ben finishes update 2
-        83  Reader 1 gets the view asked for at step 17
-              Aki at update 2: inked 1-2
-              Ben at update 1: penciled 4; inked 3
-              Collected (0 0) (2 2).
-              Ben went from update 0 to 2, so this view is borrowed from update 2.
-              Ben took it in steps 58-70, within this request. The desks stood this way at step 66.
-    The script is over. Every view passed the audit.
-    Views: 5. Borrowed: 1. Most collects for one view: 2.
-    Updates: 3. Crashes: 0. Messages: 94. Steps: 83.
-    """
-
-  with_tool(() => {
-    result = run_script("--pages 4 --assistants 2 --readers 1 --nodes 3", day)
-    expect result == CommandResult { stdout: "{printed}\n" }
-  })
+test "an assistant who can't lend is passed over for the next who can" {
+  expect_script(
+    "--pages 4 --assistants 2 --readers 1 --nodes 3",
+    day: """
+      Aki asks
+      Aki finishes
+      Aki inks
+      Aki sends to 1
+      Aki gives up
+      Reader 1 asks
+      Reader 1 reaches 2 3
+      Aki asks
+      Aki finishes
+      Aki inks
+      Aki finishes
+      Ben asks
+      Ben finishes
+      Ben inks
+      Ben finishes
+      Ben asks
+      Ben finishes
+      Ben inks
+      Ben finishes
+      Reader 1 finishes
+      """,
+    printed: """
+      4 pages, 2 assistants, 1 reader, 3 nodes, seed 1
+          13  Aki gets the view asked for at step 1
+                Aki at update 0: penciled 1-2
+                Ben at update 0: penciled 3-4
+                Collected (0 0) (0 0).
+                The last two match, so the desks stood this way at step 9.
+          14  Aki starts update 1: penciled 2; inked 1
+          16  Aki gives up update 1
+          34  Aki gets the view asked for at step 22
+                Aki at update 1: penciled 2; inked 1
+                Ben at update 0: penciled 3-4
+                Collected (1 0) (1 0).
+                The last two match, so the desks stood this way at step 30.
+          35  Aki starts update 2: inked 1-2
+          39  Aki finishes update 2
+          52  Ben gets the view asked for at step 40
+                Aki at update 2: inked 1-2
+                Ben at update 0: penciled 3-4
+                Collected (2 0) (2 0).
+                The last two match, so the desks stood this way at step 48.
+          53  Ben starts update 1: penciled 4; inked 3
+          57  Ben finishes update 1
+          70  Ben gets the view asked for at step 58
+                Aki at update 2: inked 1-2
+                Ben at update 1: penciled 4; inked 3
+                Collected (2 1) (2 1).
+                The last two match, so the desks stood this way at step 66.
+          71  Ben starts update 2: inked 3-4
+          75  Ben finishes update 2
+          83  Reader 1 gets the view asked for at step 17
+                Aki at update 2: inked 1-2
+                Ben at update 1: penciled 4; inked 3
+                Collected (0 0) (2 2).
+                Ben went from update 0 to 2, so this view is borrowed from update 2.
+                Ben took it in steps 58-70, within this request. The desks stood this way at step 66.
+      The script is over. Every view passed the audit.
+      Views: 5. Borrowed: 1. Most collects for one view: 2.
+      Updates: 3. Crashes: 0. Messages: 94. Steps: 83.
+      """,
+  )
 }
 
 const too_large = "glance: the studio is too large: (assistants + readers) × nodes × "
   + "(assistants + 10) must be at most 20,000,000 (see --help)\n"
 
-test "a studio that's too large is refused before its script is read" with scenarios {
+test "a studio that's too large is refused before its script is read" {
   most = 4_294_967_295
   counts = each(
     "--assistants 20000",
@@ -1098,48 +1025,37 @@ test "a studio that's too large is refused before its script is read" with scena
     "--assistants 4294967286 --readers 10 --nodes 1",  // This comes to 2^64.
   )
   schedule = each("", " --script missing.txt")
-  with_tool(() => {
-    expect run_command("{counts}{schedule}") == CommandResult { exit_code: 2, stderr: too_large }
-  })
+  expect run_tool("{counts}{schedule}") == CommandResult { exit_code: 2, stderr: too_large }
 }
 
-test "any other wrong option comes before a studio's size" with scenarios {
+test "any other wrong option comes before a studio's size" {
   wrong = each("--pages 0", "--loss 100", "--dead-nodes 6", "--dead-nodes 1 --script day.txt", "-x")
-  with_tool(() => {
-    expect run_command("--assistants 20000 {wrong}") == run_command(wrong)
-  })
+  expect run_tool("--assistants 20000 {wrong}") == run_tool(wrong)
 }
 
-test "pages don't count toward a studio's size" with scenarios {
-  with_tool(() => {
-    expect run_script("--pages 4294967295", "Aki asks").exit_code == 0
-  })
+test "pages don't count toward a studio's size" {
+  expect run_script("--pages 4294967295", "Aki asks").exit_code == 0
 }
 
-test "a studio may be as large as the limit, and no larger" with scenarios {
+test "a studio may be as large as the limit, and no larger" {
   options = "--assistants 10 --readers 90 --quiet"
   day = "Reader 90 asks\nReader 90 finishes"
-  with_tool(() => {
-    expect run_script("{options} --nodes 10000", day) == CommandResult {
-      stdout: "6 pages, 10 assistants, 90 readers, 10,000 nodes, seed 1\n"
-        + "The script is over. Every view passed the audit.\n"
-        + "Views: 1. Borrowed: 0. Most collects for one view: 2.\n"
-        + "Updates: 0. Crashes: 0. Messages: 45003. Steps: 30007.\n",
-    }
+  expect run_script("{options} --nodes 10000", day) == CommandResult {
+    stdout: "6 pages, 10 assistants, 90 readers, 10,000 nodes, seed 1\n"
+      + "The script is over. Every view passed the audit.\n"
+      + "Views: 1. Borrowed: 0. Most collects for one view: 2.\n"
+      + "Updates: 0. Crashes: 0. Messages: 45003. Steps: 30007.\n",
+  }
 
-    expect run_script("{options} --nodes 10001", day)
-      == CommandResult { exit_code: 2, stderr: too_large }
-  })
+  expect run_script("{options} --nodes 10001", day)
+    == CommandResult { exit_code: 2, stderr: too_large }
 }
 
-test "a script whose lines end in CR alone is followed" with scenarios {
-  with_tool(() => {
-    write_file("day.txt", "# day\rAki asks\rAki finishes\r")
-    expect run_command("--script day.txt").stdout.contains("Aki gets the view")
-  })
+test "a script whose lines end in CR alone is followed" {
+  expect run_script("", "# day\rAki asks\rAki finishes\r").stdout.contains("Aki gets the view")
 }
 
-test "one script may mix its line endings, and each counts as one line" with scenarios {
+test "one script may mix its line endings, and each counts as one line" {
   printed = """
     1 page, 1 assistant, 0 readers, 1 node, seed 1
          7  Aki gets the view asked for at step 1
@@ -1149,21 +1065,18 @@ test "one script may mix its line endings, and each counts as one line" with sce
          8  Aki starts update 1: inked 1
     """
 
-  with_tool(() => {
-    write_file("day.txt", "# day\rAki asks\r\nAki finishes # now\r\rAki inks\nAki tones\r")
-    expect run_command("{lone_assistant} --script day.txt") == CommandResult {
-      exit_code: 2,
-      stdout: "{printed}\n",
-      stderr: "glance: line 6: Aki is still waiting for the nodes\n",
-    }
-  })
+  day = "# day\rAki asks\r\nAki finishes # now\r\rAki inks\nAki tones\r"
+  expect run_script(lone_assistant, day) == CommandResult {
+    exit_code: 2,
+    stdout: "{printed}\n",
+    stderr: "glance: line 6: Aki is still waiting for the nodes\n",
+  }
 }
 
-test "a line that leaves out a reader's number isn't understood" with scenarios {
-  with_tool(() => {
-    expect run_script("--nodes 3", "Reader 1 asks\nReader finishes on 1 2") == CommandResult {
-      exit_code: 2,
-      stderr: "glance: line 2: \"Reader finishes on 1 2\" isn't understood\n",
-    }
-  })
+test "a line that leaves out a reader's number isn't understood" {
+  expect_script(
+    "--nodes 3",
+    day: "Reader 1 asks\nReader finishes on 1 2",
+    refusal: `line 2: "Reader finishes on 1 2" isn't understood`,
+  )
 }
