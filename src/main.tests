@@ -4,11 +4,11 @@ import ./transcript
 
 with scenarios
 
-const lone_assistant = "--pages 1 --assistants 1 --readers 0 --nodes 1"
+pub const lone_assistant = "--pages 1 --assistants 1 --readers 0 --nodes 1"
 const no_faults = "--loss 0 --repeats 0 --crashes 0"
 
 // Each run gets a new machine, whose only file is day.txt, if that's given.
-fn run_tool(arguments: Str, day: [u8]? = none) -> CommandResult {
+pub fn run_tool(arguments: Str, day: [u8]? = none) -> CommandResult {
   var result = CommandResult {}
   scenarios.run(main, autostart: false, () => {
     if day is some(contents) { write_file("day.txt", contents) }
@@ -18,12 +18,12 @@ fn run_tool(arguments: Str, day: [u8]? = none) -> CommandResult {
   result
 }
 
-fn run_script(options: Str, day: [u8]) -> CommandResult {
+pub fn run_script(options: Str, day: [u8]) -> CommandResult {
   run_tool("{options} --script day.txt", day)
 }
 
 // Checks all that a script prints, and how the command ends. `printed` lacks its last line's end.
-fn expect_script(options: Str, day: Str, printed: Str = "", refusal: Str? = none) {
+pub fn expect_script(options: Str, day: Str, printed: Str = "", refusal: Str? = none) {
   stdout = if printed.is_empty() { "" } else { "{printed}\n" }
   expect run_script(options, "{day}\n") == match refusal {
     none => CommandResult { stdout }
@@ -62,65 +62,9 @@ test "a quiet run prints only the heading and the summary" {
   }
 }
 
-// What a quiet run should print, if the simulator is given these settings.
-fn quiet_output(settings: Settings) -> Text {
-  summary = simulator.play(settings, settings.new_session(), (_, _, _) => {})
-  "{report.heading(settings)}\n{report.closing(summary)}\n"
-}
-
-test "each option reaches the simulator" {
-  expected = quiet_output(Settings {
-    chapter: Chapter { pages: 4, assistants: 2 },
-    readers: 3,
-    nodes: 6,
-    seed: 7,
-    faults: Faults { loss: 10, repeats: 20, crashes: 50, dead_nodes: 1 },
-  })
-
-  studio = "--pages 4 --assistants 2 --readers 3 --nodes 6 --seed 7"
-  faults = "--loss 10 --repeats 20 --crashes 50 --dead-nodes 1"
-  expect run_tool("{studio} {faults} --quiet") == CommandResult { stdout: expected }
-}
-
-test "a run with no options has the usual studio, and a few faults" {
-  expected = quiet_output(Settings {
-    chapter: Chapter { pages: 6, assistants: 3 },
-    readers: 2,
-    nodes: 5,
-    seed: 1,
-    faults: Faults { loss: 5, repeats: 5, crashes: 20 },
-  })
-
-  expect run_tool("--quiet") == CommandResult { stdout: expected }
-}
-
-test "--crashes 100 gives a crash for every update" {
-  expect run_tool("--crashes 100 --pages 20 --quiet").stdout.contains("Updates: 100. Crashes: 100.")
-}
-
 test "a run that loses its majority says so, and exits with 3" {
   result = run_tool("--dead-nodes 3")
   expect result.exit_code == 3 and result.stdout.contains("Work has stopped")
-}
-
-test "a refusal says what's allowed" {
-  expect run_tool("--nodes 0").stderr == "glance: --nodes must be 1 to 4294967295 (see --help)\n"
-}
-
-test "a number that's out of range is refused" {
-  arguments = each(
-    "--pages 0",
-    "--assistants 0",
-    "--nodes 0",
-    "--readers=-1",
-    "--seed x",
-    "--loss 100",
-    "--repeats 100",
-    "--crashes 101",
-    "--dead-nodes 6",
-  )
-  result = run_tool(arguments)
-  expect result.exit_code == 2 and result.stdout == "" and result.stderr.starts_with("glance: ")
 }
 
 test "a line that can't happen stops the run, and leaves what was printed" {
@@ -176,14 +120,6 @@ test "a script that can't be read is refused" {
   file = each("missing.txt", ".")
   result = run_tool("--script {file}")
   expect result.exit_code == 2 and result.stdout == "" and result.stderr.starts_with("glance: ")
-}
-
-test "a script can't have dead nodes" {
-  expect run_script("--dead-nodes 0", "").exit_code == 0
-  expect run_script("--dead-nodes 1", "") == CommandResult {
-    exit_code: 2,
-    stderr: "glance: --dead-nodes can't be used with --script (see --help)\n",
-  }
 }
 
 test "only a comment may have bytes that aren't UTF-8" {
@@ -1006,49 +942,6 @@ test "an assistant who can't lend is passed over for the next who can" {
       Updates: 3. Crashes: 0. Messages: 94. Steps: 83.
       """,
   )
-}
-
-const too_large = "glance: the studio is too large: (assistants + readers) × nodes × "
-  + "(assistants + 10) must be at most 20,000,000 (see --help)\n"
-
-test "a studio that's too large is refused before its script is read" {
-  most = 4_294_967_295
-  counts = each(
-    "--assistants 20000",
-    "--assistants 1 --readers 1818181 --nodes 1",
-    "--assistants 1 --readers 0 --nodes 1818182",
-    "--assistants 4468 --readers 0 --nodes 1",
-    "--assistants {most}",
-    "--readers {most}",
-    "--nodes {most}",
-    "--assistants {most} --readers {most} --nodes {most}",
-    "--assistants 4294967286 --readers 10 --nodes 1",  // This comes to 2^64.
-  )
-  schedule = each("", " --script missing.txt")
-  expect run_tool("{counts}{schedule}") == CommandResult { exit_code: 2, stderr: too_large }
-}
-
-test "any other wrong option comes before a studio's size" {
-  wrong = each("--pages 0", "--loss 100", "--dead-nodes 6", "--dead-nodes 1 --script day.txt", "-x")
-  expect run_tool("--assistants 20000 {wrong}") == run_tool(wrong)
-}
-
-test "pages don't count toward a studio's size" {
-  expect run_script("--pages 4294967295", "Aki asks").exit_code == 0
-}
-
-test "a studio may be as large as the limit, and no larger" {
-  options = "--assistants 10 --readers 90 --quiet"
-  day = "Reader 90 asks\nReader 90 finishes"
-  expect run_script("{options} --nodes 10000", day) == CommandResult {
-    stdout: "6 pages, 10 assistants, 90 readers, 10,000 nodes, seed 1\n"
-      + "The script is over. Every view passed the audit.\n"
-      + "Views: 1. Borrowed: 0. Most collects for one view: 2.\n"
-      + "Updates: 0. Crashes: 0. Messages: 45003. Steps: 30007.\n",
-  }
-
-  expect run_script("{options} --nodes 10001", day)
-    == CommandResult { exit_code: 2, stderr: too_large }
 }
 
 test "a script whose lines end in CR alone is followed" {
