@@ -64,6 +64,76 @@ test "a scripted reader borrows from an update that only one node holds" {
   )
 }
 
+test "a view that's borrowed at second hand names the desk that first took it" {
+  expect_script(
+    "--pages 4 --assistants 2 --readers 1 --nodes 1",
+    day: """
+      Reader 1 asks
+      Reader 1 reaches 1
+      Aki asks
+      Aki finishes
+      Aki inks
+      Aki finishes
+      Aki asks
+      Aki reaches 1
+      Reader 1 reaches 1
+      Ben asks
+      Ben finishes
+      Ben inks
+      Ben finishes
+      Ben asks
+      Ben finishes
+      Ben inks
+      Ben finishes
+      Aki finishes
+      Aki inks
+      Aki finishes
+      Reader 1 finishes
+      """,
+    printed: """
+      4 pages, 2 assistants, 1 reader, 1 node, seed 1
+          10  Aki gets the view asked for at step 4
+                Aki at update 0: penciled 1-2
+                Ben at update 0: penciled 3-4
+                Collected (0 0) (0 0).
+                The last two match, so the desks stood this way at step 8.
+          11  Aki starts update 1: penciled 2; inked 1
+          13  Aki finishes update 1
+          25  Ben gets the view asked for at step 19
+                Aki at update 1: penciled 2; inked 1
+                Ben at update 0: penciled 3-4
+                Collected (1 0) (1 0).
+                The last two match, so the desks stood this way at step 23.
+          26  Ben starts update 1: penciled 4; inked 3
+          28  Ben finishes update 1
+          35  Ben gets the view asked for at step 29
+                Aki at update 1: penciled 2; inked 1
+                Ben at update 1: penciled 4; inked 3
+                Collected (1 1) (1 1).
+                The last two match, so the desks stood this way at step 33.
+          36  Ben starts update 2: inked 3-4
+          38  Ben finishes update 2
+          42  Aki gets the view asked for at step 14
+                Aki at update 1: penciled 2; inked 1
+                Ben at update 1: penciled 4; inked 3
+                Collected (1 0) (1 2).
+                Ben went from update 0 to 2, so this view is borrowed from update 2.
+                Ben took it in steps 29-35, within this request. The desks stood this way at step 33.
+          43  Aki starts update 2: inked 1-2
+          45  Aki finishes update 2
+          47  Reader 1 gets the view asked for at step 1
+                Aki at update 1: penciled 2; inked 1
+                Ben at update 1: penciled 4; inked 3
+                Collected (0 0) (2 2).
+                Aki went from update 0 to 2, so this view is borrowed from update 2.
+                Ben took it in steps 29-35, within this request. The desks stood this way at step 33.
+      The script is over. Every view passed the audit.
+      Views: 5. Borrowed: 2. Most collects for one view: 2.
+      Updates: 4. Crashes: 0. Messages: 38. Steps: 47.
+      """,
+  )
+}
+
 test "an update that follows a given-up one doesn't lend when it's only two past" {
   expect_script(
     "--pages 3 --assistants 1 --readers 1 --nodes 3",

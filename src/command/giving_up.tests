@@ -287,3 +287,157 @@ test "an update that's given up before it reaches a node can be started again" {
       """,
   )
 }
+
+test "a missing update still bars any other after a crash" {
+  expect_script(
+    "--pages 2 --assistants 2 --readers 0 --nodes 1 --quiet",
+    day: """
+      Ben asks
+      Ben finishes
+      Ben inks
+      Ben finishes
+      Ben asks
+      Ben finishes
+      Ben hands on
+      Ben finishes
+      Aki asks
+      Aki finishes
+      Aki receives
+      Aki gives up
+      Aki crashes
+      Aki restarts
+      Aki asks
+      Aki finishes
+      Aki inks
+      """,
+    printed: """
+      2 pages, 2 assistants, 0 readers, 1 node, seed 1
+      """,
+    refusal: "line 17: Aki gave up update 1, which may still turn up, and has to repeat it or get a view that shows it",
+  )
+}
+
+test "play repeats a missing update, though its assistant could also ink" {
+  expect_script(
+    "--pages 2 --assistants 2 --readers 0 --nodes 1 --seed 3",
+    day: """
+      Ben asks
+      Ben finishes
+      Ben inks
+      Ben finishes
+      Ben asks
+      Ben finishes
+      Ben hands on
+      Ben finishes
+      Aki asks
+      Aki finishes
+      Aki receives
+      Aki gives up
+      Aki asks
+      Aki finishes
+      play
+      """,
+    printed: """
+      2 pages, 2 assistants, 0 readers, 1 node, seed 3
+           7  Ben gets the view asked for at step 1
+                Aki at update 0: penciled 1
+                Ben at update 0: penciled 2
+                Collected (0 0) (0 0).
+                The last two match, so the desks stood this way at step 5.
+           8  Ben starts update 1: inked 2
+          10  Ben finishes update 1
+          17  Ben gets the view asked for at step 11
+                Aki at update 0: penciled 1
+                Ben at update 1: inked 2
+                Collected (0 1) (0 1).
+                The last two match, so the desks stood this way at step 15.
+          18  Ben starts update 2: handed on 2
+          20  Ben finishes update 2
+          27  Aki gets the view asked for at step 21
+                Aki at update 0: penciled 1
+                Ben at update 2: handed on 2
+                Collected (0 2) (0 2).
+                The last two match, so the desks stood this way at step 25.
+          28  Aki starts update 1: penciled 1; received 2
+          29  Aki gives up update 1
+          36  Aki gets the view asked for at step 30
+                Aki at update 0: penciled 1
+                Ben at update 2: handed on 2
+                Collected (0 2) (0 2).
+                The last two match, so the desks stood this way at step 34.
+          39  Aki starts update 1: penciled 1; received 2
+          45  Aki finishes update 1
+          59  Ben gets the view asked for at step 38
+                Aki at update 1: penciled 1; received 2
+                Ben at update 2: handed on 2
+                Collected (1 2) (1 2).
+                The last two match, so the desks stood this way at step 57.
+          60  Ben starts update 3: no pages
+          62  Ben finishes update 3
+          84  Aki gets the view asked for at step 46
+                Aki at update 1: penciled 1; received 2
+                Ben at update 3: no pages
+                Collected (1 2) (1 3) (1 3).
+                The last two match, so the desks stood this way at step 72.
+          85  Ben gets the view asked for at step 63
+                Aki at update 1: penciled 1; received 2
+                Ben at update 3: no pages
+                Collected (1 3) (1 3).
+                The last two match, so the desks stood this way at step 79.
+          87  Aki starts update 2: inked 1; received 2
+          89  Aki finishes update 2
+          96  Aki gets the view asked for at step 90
+                Aki at update 2: inked 1; received 2
+                Ben at update 3: no pages
+                Collected (2 3) (2 3).
+                The last two match, so the desks stood this way at step 94.
+          97  Aki starts update 3: inked 1; toned 2
+         101  Aki finishes update 3
+         109  Aki gets the view asked for at step 103
+                Aki at update 3: inked 1; toned 2
+                Ben at update 3: no pages
+                Collected (3 3) (3 3).
+                The last two match, so the desks stood this way at step 107.
+         111  Aki starts update 4: handed on 1; toned 2
+         114  Aki finishes update 4
+         126  Ben gets the view asked for at step 110
+                Aki at update 4: handed on 1; toned 2
+                Ben at update 3: no pages
+                Collected (3 3) (4 3) (4 3).
+                The last two match, so the desks stood this way at step 124.
+         127  Ben starts update 4: received 1
+         129  Ben finishes update 4
+         138  Ben gets the view asked for at step 130
+                Aki at update 4: handed on 1; toned 2
+                Ben at update 4: received 1
+                Collected (4 4) (4 4).
+                The last two match, so the desks stood this way at step 134.
+         139  Ben starts update 5: toned 1
+         141  Ben's desk crashes
+         152  Aki gets the view asked for at step 116
+                Aki at update 4: handed on 1; toned 2
+                Ben at update 5: toned 1
+                Collected (4 5) (4 5).
+                The last two match, so the desks stood this way at step 150.
+         153  Aki starts update 5: toned 2
+         155  Aki's desk crashes
+         157  Aki's desk restarts
+         159  Aki finishes update 5
+         169  Ben's desk restarts
+         171  Ben finishes update 5
+         178  Ben gets the view asked for at step 172
+                Aki at update 5: toned 2
+                Ben at update 5: toned 1
+                Collected (5 5) (5 5).
+                The last two match, so the desks stood this way at step 176.
+         179  Aki gets the view asked for at step 160
+                Aki at update 5: toned 2
+                Ben at update 5: toned 1
+                Collected (5 5) (5 5).
+                The last two match, so the desks stood this way at step 166.
+      The chapter is finished. Every view passed the audit.
+      Views: 14. Borrowed: 0. Most collects for one view: 3.
+      Updates: 10. Crashes: 2. Messages: 137. Steps: 179.
+      """,
+  )
+}

@@ -56,3 +56,19 @@ test "a line that leaves out a reader's number isn't understood" {
     refusal: `line 2: "Reader finishes on 1 2" isn't understood`,
   )
 }
+
+test "a line that isn't understood is refused for that, and not for a missing desk or node" {
+  expect_script(
+    "--pages 6 --assistants 3 --readers 2 --nodes 5",
+    day: "Aki asks\nBob reaches 9 Reader x",
+    refusal: `line 2: "Bob reaches 9 Reader x" isn't understood`,
+  )
+}
+
+test "a play that isn't the last sentence is refused by its own line" {
+  expect_script(
+    "--pages 6 --assistants 3 --readers 2 --nodes 5",
+    day: "\u{feff}Aki\tasks\nReader\t2  asks\nplay\n# more\nshow",
+    refusal: "line 3: play has to be the last sentence, but line 5 comes after it",
+  )
+}

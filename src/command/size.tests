@@ -1,6 +1,6 @@
 // The limit on a studio's size.
 import server/scenarios { CommandResult }
-import /src/main { run_script, run_tool }
+import /src/main { expect_script, run_script, run_tool }
 
 with scenarios
 
@@ -41,6 +41,14 @@ test "a studio that's too large is refused before its script is read" {
 test "any other wrong option comes before a studio's size" {
   wrong = each("--pages 0", "--loss 100", "--dead-nodes 6", "--dead-nodes 1 --script day.txt", "-x")
   expect run_tool("--assistants 20000 {wrong}") == run_tool(wrong)
+}
+
+test "a script with dead nodes is refused for those, though its studio is too large" {
+  expect_script(
+    "--assistants 20000 --dead-nodes 1",
+    day: "Aki asks",
+    refusal: "--dead-nodes can't be used with --script (see --help)",
+  )
 }
 
 test "pages don't count toward a studio's size" {
