@@ -219,7 +219,7 @@ fn Desk.accept(edit self, reply: Reply) -> Bool {
 fn Desk.finish_round(edit self, now: Step) -> Outcome? {
   proved require is_majority(@answered)
   claim @answered.size == old @answered.size and @answers == 0
-  claim result is not none or (@is_waiting() and @rounds_left() == (old self).rounds_left() - 1)
+  claim result is not none or (@is_waiting() and @rounds_done() == (old self).rounds_done() + 1)
   claim @keeps_the_request(old self, result)
   claim @follows(old self)
   claim every past: History {

@@ -128,18 +128,37 @@ pub proof fn a_view_was_taken_as_it_says(studio: Studio, glance: Glance) {
   }
 }
 
-// A desk that's still waiting has made few collects too, and needs only so many more answers from
-// the nodes. The claims on `Studio.step` say how that number falls.
+// Busy assistants can only make a desk collect again so many times.
+pub proof fn a_view_takes_few_collects(studio: Studio, glance: Glance) {
+  require studio.glances.has(glance)
+
+  spec assistants = glance.view.entries.size
+  claim glance.collects.size <= 2 * assistants + 2
+  claim studio.past.has_given_up_update or glance.collects.size <= assistants + 2
+}
+
+// A desk that's still waiting hasn't reached those limits either.
+pub proof fn a_waiting_desk_has_made_few_collects(studio: Studio, id: Size) {
+  require id < studio.desks.size
+
+  spec assistants = studio.past.assistants()
+  claim if studio.desks[id].task is :collecting(scan) | :writing_back(scan) {
+    scan.collects.size < 2 * assistants + 2
+      and (studio.past.has_given_up_update or scan.collects.size < assistants + 2)
+  }
+}
+
+// A desk's wait is over by the time that it has counted this many answers. The claims on
+// `Studio.step` say how that count rises.
 pub proof fn a_waiting_desk_needs_few_answers(studio: Studio, id: Size) {
   require id < studio.desks.size, studio.desks[id].is_waiting()
-  claim if studio.desks[id].task is :collecting(scan) | :writing_back(scan) {
-    scan.collects.size <= studio.past.assistants() + 1 + studio.past.extra_collects()
-  }
 
-  // Each extra collect, with its write-back, lets the count fall that much further.
-  claim 1 - 2 * studio.past.extra_collects() * (studio.nodes.size / 2 + 1)
-    <= studio.desks[id].answers_needed()
-    <= (2 * studio.past.assistants() + 3) * (studio.nodes.size / 2 + 1)
+  spec assistants = studio.past.assistants()
+  spec majority = studio.nodes.size / 2 + 1
+  spec answers = studio.desks[id].answers_counted()
+  claim 0 <= answers < (4 * assistants + 3) * majority
+  claim studio.past.has_given_up_update or answers < (2 * assistants + 3) * majority
+  claim if studio.desks[id].task is :writing(_) { answers < majority }
 }
 
 // While a majority of the nodes are up, one of them has yet to answer, so no desk has to wait for a
@@ -153,12 +172,6 @@ pub proof fn a_live_node_can_answer(studio: Studio, id: Size) {
   } {
     live_nodes_answered(studio.nodes, studio.desks[id].answered)
   }
-}
-
-// Busy assistants can only make a reader collect again so many times.
-pub proof fn a_view_takes_few_collects(studio: Studio, glance: Glance) {
-  require studio.glances.has(glance)
-  claim glance.collects.size <= glance.view.entries.size + 2 + studio.past.extra_collects()
 }
 
 proof fn later_is_newer(studio: Studio, later: Glance, earlier: Glance) {

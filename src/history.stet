@@ -14,13 +14,10 @@ pub spec data History {
 pub spec fn History.now(self) -> Int { @moments.size - 1 }
 pub spec fn History.assistants(self) -> Int { @published.size }
 
-// How many of an assistant's updates may be published, but not yet made, when they ask for the view
-// for the next.
-pub spec fn History.lag(self) -> Int { Int(@has_given_up_update) }
-
-// A given-up update can cost a request one more collect for each assistant.
-pub spec fn History.extra_collects(self) -> Int {
-  if @has_given_up_update { @assistants() } else { 0 }
+// How many updates an assistant can be past a scan's first collect, and still have no view to lend.
+// Each can cost the scan one more collect, so all the limits on waiting come from this.
+pub spec fn History.most_moves(self) -> Int {
+  if @has_given_up_update { 2 } else { 1 }
 }
 
 // The version of an assistant's record that a node held after a step.
@@ -127,7 +124,7 @@ pub spec fn History.is_covered(self, step: Int, node: Int, records: [Record]) ->
 pub spec fn History.extends(self, past: History) -> Bool {
   @node_count == past.node_count
     and past.moments.is_prefix_of(@moments)
-    and past.lag() <= @lag()
+    and past.most_moves() <= @most_moves()
     and @assistants() == past.assistants()
     and every assistant, updates in past.published { updates.is_prefix_of(@published[assistant]) }
 }

@@ -86,10 +86,10 @@ pub fn Scan.finish_collect(edit self, now: Step) -> Glance? {
     } by {
       // Any assistant who was further on would have had a view to lend.
       prove every assistant, record in @newest {
-        record.entry.version <= @collects[0][assistant] + 1 + past.lag()
+        record.entry.version <= @collects[0][assistant] + past.most_moves()
       }
 
-      moves_are_few(past, @collects[0], versions(@newest))
+      moves_are_few(@collects[0], versions(@newest), past.most_moves())
       if (old @collects).last() is some(previous) {
         a_change_is_a_new_move(@collects[0], previous, versions(@newest))
       }

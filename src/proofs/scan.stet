@@ -6,7 +6,7 @@ pub spec fn Glance.is_justified(self, past: History) -> Bool {
   past.is_true_view(@view)
     and @requested_at <= @view.started_at
     and @view.finished_at <= @returned_at <= past.now()
-    and @collects.size <= past.assistants() + 2 + past.extra_collects()
+    and @collects.size <= past.most_moves() * past.assistants() + 2
     and @has_true_reason(past)
 }
 
@@ -55,8 +55,8 @@ spec fn count_moves(first: [Size], last: [Size]) -> Int {
 // The first collect missed no update that was made by the time of the request.
 spec fn Scan.is_sound(self, past: History) -> Bool {
   past.is_full_set(@newest)
-    and is_advancing(@collects, @newest, 1 + past.lag())
-    and @collects.size <= past.assistants() + 1 + past.extra_collects()
+    and is_advancing(@collects, @newest, past.most_moves())
+    and @collects.size <= past.most_moves() * past.assistants() + 1
     and @requested_at <= @collect_started_at <= past.now()
     and (every found in @collects { found.size == past.assistants() })
     and if @collects.size == 0 {
@@ -123,14 +123,13 @@ proof fn a_change_is_a_new_move(first: [Size], previous: [Size], found: [Size]) 
   }
 }
 
-proof fn moves_are_few(past: History, first: [Size], last: [Size]) {
-  require first.size == last.size
-  require every at in 0..first.size { last[at] <= first[at] + 1 + past.lag() }
-  claim count_moves(first, last)
-    <= if past.has_given_up_update { 2 * first.size } else { first.size }
+proof fn moves_are_few(first: [Size], last: [Size], most: Int) {
+  require first.size == last.size, most >= 0
+  require every at in 0..first.size { last[at] <= first[at] + most }
+  claim count_moves(first, last) <= most * first.size
 
   if first.size > 0 {
     end = first.size - 1
-    moves_are_few(past, first[..end], last[..end])
+    moves_are_few(first[..end], last[..end], most)
   }
 }

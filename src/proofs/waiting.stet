@@ -1,4 +1,4 @@
-// How far a desk that's waiting on the nodes still has to go.
+// How far a desk that's waiting on the nodes has got.
 part of desk
 
 // It has asked for a view, or started an update.
@@ -13,19 +13,18 @@ pub spec fn Desk.waits_for(self, wait: Wait) -> Bool {
   }
 }
 
-// The most answers that it may still need, whatever the other desks do, short of giving up an
-// update. After that it may need `History.extra_collects` more, and then this goes below zero.
-pub spec fn Desk.answers_needed(self) -> Int {
-  @rounds_left() * (@answered.size / 2 + 1) - @answers
+// How many answers have counted toward the view or the update that it's waiting for. Each round
+// ends at a bare majority. guarantees.stet says how high this can go before the wait is over.
+pub spec fn Desk.answers_counted(self) -> Int {
+  @rounds_done() * (@answered.size / 2 + 1) + @answers
 }
 
-// This counts the current round. A write-back comes between each two collects.
-pub spec fn Desk.rounds_left(self) -> Int {
+// A write-back comes between each two collects, and an update has only one round.
+pub spec fn Desk.rounds_done(self) -> Int {
   match @task {
-    :collecting(scan) => 2 * (@assistants + 2 - scan.collects.size) - 1
-    :writing_back(scan) => 2 * (@assistants + 2 - scan.collects.size)
-    :writing(_) => 1
-    :idle | :viewed(_) | :down(_) => 0
+    :collecting(scan) => 2 * scan.collects.size
+    :writing_back(scan) => 2 * scan.collects.size - 1
+    :writing(_) | :idle | :viewed(_) | :down(_) => 0
   }
 }
 
@@ -37,18 +36,18 @@ pub spec fn Desk.awaits(self, node: Int, round: Int, reply: Reply) -> Bool {
   }
 }
 
-// The desk is waiting on the same request, and needs fewer answers.
+// The desk is waiting on the same request, and has counted more answers.
 pub spec fn Desk.is_nearer(self, before: Desk) -> Bool {
   @is_waiting()
     and @requested_at() == before.requested_at()
-    and @answers_needed() < before.answers_needed()
+    and @answers_counted() > before.answers_counted()
 }
 
-// The desk is asking the same of the same nodes, and needs as many answers.
+// The desk is asking the same of the same nodes, and has counted as many answers.
 pub spec fn Desk.is_still_at(self, before: Desk) -> Bool {
   @round == before.round
     and @answered == before.answered
     and @request() == before.request()
     and @requested_at() == before.requested_at()
-    and @answers_needed() == before.answers_needed()
+    and @answers_counted() == before.answers_counted()
 }
