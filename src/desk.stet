@@ -19,6 +19,9 @@ pub type Task =
 // What a reply may complete.
 pub type Outcome = returned(Glance) | finished(Record)
 
+// An update that a desk has just started.
+pub type Update = new(Record) | repeated(Record)
+
 // What a desk may be waiting for.
 pub type Wait = view(requested_at: Step) | update(version: Size)
 
@@ -72,28 +75,41 @@ pub fn Desk.missing_update(self) -> read Record? {
   if view.entries[@id].version < record.entry.version { record } else { none }
 }
 
-// Starts an update. Returns none unless this is an assistant who has just got a view, and that view
-// includes the assistant's own last update. So it also gives the next version.
-pub fn Desk.publish(edit self, progress: Progress) -> Record? {
+// A missing update can only be repeated, since any other would share its version, or undo work that
+// another desk may yet see and rely on. Returns the missing update, if it rules out this progress.
+pub fn Desk.conflict_with(self, progress: Progress) -> read Record? {
+  missing = try @missing_update()
+  if missing.entry.progress == progress { none } else { missing }
+}
+
+// Starts an update, which is the missing one just as it was, if there is one. Returns none unless
+// this is an assistant who has just got a view, and the progress has no conflict.
+pub fn Desk.publish(edit self, progress: Progress) -> Update? {
   claim @follows(old self)
-  claim if result is some(record) {
-    record.owner == @id
+  claim match result {
+    some(:new(record)) => record.owner == @id
       and record.entry.progress == progress
       and old @task is :viewed(view)
       and record.view == view
-  } else {
-    self == old self
+    some(:repeated(record)) => old @task is :viewed(_) and @task == :writing(record)
+    none => self == old self
   }
 
   claim every past: History {
-    if past.only_advances() and (old self).is_sound(past) and result is some(record) {
-      @is_sound(past.with_update(record))
+    if (old self).is_sound(past) {
+      if result is some(:new(record)) {
+        if past.only_advances() { @is_sound(past.with_update(record)) }
+      } else {
+        @is_sound(past)
+      }
     }
   }
 
   :viewed(view) = @task else return none
-  if @id >= @assistants or @missing_update() is not none { return none }
+  if @id >= @assistants or @conflict_with(progress) is not none { return none }
+  if @missing_update() is some(missing) { return :repeated(@start_writing(missing)) }
 
+  // The view includes the assistant's own last update, so it gives the next version.
   version = view.entries[@id].version + 1
   follows_unfinished = @given_up is not none
   record = Record { owner: u32(@id), entry: Entry { version, progress }, view, follows_unfinished }
@@ -105,27 +121,10 @@ pub fn Desk.publish(edit self, progress: Progress) -> Record? {
     update_is_true(past, self, view, record)
   }
 
-  @given_up = none
-  @start_round(:writing(record))
-  record
+  :new(@start_writing(record))
 }
 
-// Starts the missing update again, just as it was. Returns none unless it has this progress. Any
-// other update would share its version, or undo work that another desk may yet see and rely on.
-pub fn Desk.repeat(edit self, progress: Progress) -> Record? {
-  claim @follows(old self)
-  claim if result is some(record) {
-    old @task is :viewed(_) and @task == :writing(record)
-  } else {
-    self == old self
-  }
-
-  claim every past: History {
-    if (old self).is_sound(past) { @is_sound(past) }
-  }
-
-  record = copy try @missing_update()
-  if record.entry.progress != progress { return none }
+fn Desk.start_writing(edit self, take record: Record) -> Record {
   @given_up = none
   @start_round(:writing(record))
   record

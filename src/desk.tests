@@ -59,7 +59,7 @@ test "a reply from before a crash is ignored" {
 
 test "an update takes the next version, and carries the view" {
   var desk = desk_with_view(1)
-  record = desk.publish(Progress { toned: 9 }) else panic("the update was refused")
+  some(:new(record)) = desk.publish(Progress { toned: 9 }) else panic("the update was refused")
   expect record.owner == 1 and record.entry == Entry { version: 7, progress: Progress { toned: 9 } }
   expect record.view is some(view) and view.entries.map(entry => entry.version) == [4, 6]
   expect desk.request() == :store([record])
@@ -76,7 +76,7 @@ test "a reader can't publish" {
 
 test "after a crash, an assistant finishes the interrupted update before anything else" {
   var desk = desk_with_view(0)
-  record = desk.publish(Progress { inked: 5 }) else panic("the update was refused")
+  some(:new(record)) = desk.publish(Progress { inked: 5 }) else panic("the update was refused")
   expect desk.crash() and desk.request() is none
   expect desk.restart()
   expect not desk.ask_for_view(9)

@@ -174,8 +174,7 @@ fn Director.progress_after(self, desk: Size, chore: Chore) -> Progress {
   }
 
   progress = view.entries[desk].progress.after(chore)
-  if @session.studio.desks[desk].missing_update() is some(missing)
-      and missing.entry.progress != progress {
+  if @session.studio.desks[desk].conflict_with(progress) is some(missing) {
     fail @refusal(
       "{name} gave up update {missing.entry.version}, which may still turn up, "
         + "and has to repeat it or get a view that shows it"

@@ -240,7 +240,8 @@ fn Simulator.chores(self, desk: Size, view: View) -> List<Chore> {
   if not @is_assistant(desk) { return [] }
   allowed = @settings.chapter.chores(view.desks(), desk)
 
-  // An update that a script gave up has to be repeated, unless the view shows it.
-  missing = @session.studio.desks[desk].missing_update() else return allowed
-  allowed.filter(chore => view.entries[desk].progress.after(chore) == missing.entry.progress)
+  // Only a script can give up an update, so there's seldom a conflict to look for.
+  own = @session.studio.desks[desk]
+  if own.missing_update() is none { return allowed }
+  allowed.filter(chore => own.conflict_with(view.entries[desk].progress.after(chore)) is none)
 }

@@ -280,23 +280,24 @@ fn Studio.ask(edit self, desk: Size) -> Event? {
 }
 
 fn Studio.publish(edit self, desk: Size, progress: Progress) -> Event? {
-  if @desks[desk].repeat(progress) is some(repeated) {
-    @send_requests(desk)
-    return :repeated(repeated)
-  }
+  event: Event = match try @desks[desk].publish(progress) {
+    :repeated(record) => :repeated(record)
+    :new(record) => {
+      @past = proof_only(@past.with_update(record))
+      proof update_is_sound(old @past, @nodes, record)
+      proof messages_stay_sound(old @past, @past, old @desks, @desks, @in_flight)
+      prove every id, other in @desks {
+        if id != desk { other.is_sound(@past) }
+      } by {
+        desk_stays_sound(old @past, @past, other)
+      }
 
-  record = try @desks[desk].publish(progress)
-  @past = proof_only(@past.with_update(record))
-  proof update_is_sound(old @past, @nodes, record)
-  proof messages_stay_sound(old @past, @past, old @desks, @desks, @in_flight)
-  prove every id, other in @desks {
-    if id != desk { other.is_sound(@past) }
-  } by {
-    desk_stays_sound(old @past, @past, other)
+      :published(record)
+    }
   }
 
   @send_requests(desk)
-  :published(record)
+  event
 }
 
 fn Studio.give_up(edit self, desk: Size) -> Event? {
