@@ -137,6 +137,10 @@ pub spec fn History.with_moment(self, nodes: [Node]) -> History {
   History { ..self, moments: @moments + [nodes] }
 }
 
+pub spec fn History.before_now(self) -> History {
+  History { ..self, moments: @moments[..max(@now(), 0)] }
+}
+
 pub spec fn History.with_update(self, record: Record) -> History {
   earlier = @published.get(record.owner) else return self
   History { ..self, published: @published.with_item_at(record.owner, earlier + [record]) }

@@ -52,15 +52,9 @@ pub type Studio {
   pub readonly finishes: ProofOnly<List<Finish>> = proof_only([]),
   pub readonly give_ups: ProofOnly<List<GiveUp>> = proof_only([]),
 }
-  claim @past.now() == @now and nodes_are_sound(@past, @nodes)
-  claim @past.has_true_updates()
-  claim desks_are_sound(@past, @desks)
+  claim @past.now() == @now and @is_true_to(@past)
   claim every desk in @desks { not history.is_majority(desk.answered) }
-  claim all_are_sound(@past, @desks, @in_flight)
   claim every id, _ in @in_flight { id < @sent }
-  claim every glance in @glances { glance.is_justified(@past) }
-  claim every finish in @finishes { finish.is_sound(@past) }
-  claim views_were_taken(@past, @desks, @glances)
   claim every give_up in @give_ups { give_up.is_final(@now, @desks, @glances) }
 
 pub fn Studio.new(nodes: Size, assistants: Size, readers: Size) -> Studio {
@@ -105,6 +99,7 @@ pub fn Studio.majority_versions(self) -> List<Size> {
     @past.is_made(@now, assistant, version) and not @past.is_made(@now, assistant, version + 1)
   }
 
+  proof holders_make_updates(@past, @nodes)
   List.filled_by(@nodes[0].records.size, assistant => majority_version(@nodes, assistant))
 }
 
@@ -226,7 +221,6 @@ pub fn Studio.step(edit self, action: Action) -> Event? {
     ends_wait(result, before) or @desks[message.desk].is_nearer(before)
   }
 
-  if action is :deliver(id) and @serve(id) { return none }
   @pass_time()
   match action {
     :ask(desk) => @ask(desk)
@@ -248,23 +242,6 @@ pub fn Studio.step(edit self, action: Action) -> Event? {
       none
     }
   }
-}
-
-// Takes a whole step, if the message is a request and its node is up. No other step changes what a
-// node holds.
-fn Studio.serve(edit self, id: MessageId) -> Bool {
-  message = @in_flight.get(id) else return false
-  :request(request) = message.body else return false
-  if not @nodes[message.node].is_up { return false }
-
-  reply = Message { ..message, body: :reply(@nodes[message.node].answer(request)) }
-  proof time_passes(@past, old @nodes, @nodes, @desks, @in_flight)
-  @now += 1
-  @past = proof_only(@past.with_moment(@nodes))
-  prove reply.is_sound(@past, @desks)
-  _ = @in_flight.swap_remove(id)
-  @send(reply)
-  true
 }
 
 fn Studio.pass_time(edit self) {
@@ -333,10 +310,32 @@ fn Studio.restart(edit self, machine: Machine) -> Event? {
   :restarted(machine)
 }
 
+// A request goes to its node, and a reply to its desk. Either is lost if that machine is down.
 fn Studio.deliver(edit self, message: Message) -> Event? {
-  proved require message.is_sound(@past, @desks)
+  proved require message.is_sound(@past, @desks), @can_still_serve(message)
 
-  :reply(reply) = message.body else return none  // The request's node is down.
+  match message.body {
+    :request(request) => {
+      if @nodes[message.node].is_up { @deliver_request(message, request) }
+      none
+    }
+    :reply(reply) => @deliver_reply(message, reply)
+  }
+}
+
+// Nothing else changes what a node holds, so only this has to correct the step's moment in `past`.
+fn Studio.deliver_request(edit self, message: Message, request: Request) {
+  proved require message.body == :request(request), @can_still_serve(message)
+
+  reply = Message { ..message, body: :reply(@nodes[message.node].answer(request)) }
+  proof time_passes(@past.before_now(), old @nodes, @nodes, @desks, @in_flight)
+  @past = proof_only(@past.before_now().with_moment(@nodes))
+  @send(reply)
+}
+
+fn Studio.deliver_reply(edit self, message: Message, reply: Reply) -> Event? {
+  proved require message.body == :reply(reply), message.is_sound(@past, @desks)
+
   round = @desks[message.desk].round
   outcome = @desks[message.desk].receive(message.node, message.round, reply, @now)
   proof messages_stay_sound(@past, @past, old @desks, @desks, @in_flight)

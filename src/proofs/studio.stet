@@ -1,6 +1,21 @@
 // Why every step keeps all that the nodes, the desks and the messages say true to the history.
 part of studio
 
+spec fn Studio.is_true_to(self, past: History) -> Bool {
+  nodes_are_sound(past, @nodes)
+    and past.has_true_updates()
+    and desks_are_sound(past, @desks)
+    and all_are_sound(past, @desks, @in_flight)
+    and (every glance in @glances { glance.is_justified(past) })
+    and (every finish in @finishes { finish.is_sound(past) })
+    and views_were_taken(past, @desks, @glances)
+}
+
+// The step has begun, but nothing has happened in it yet, so what the nodes hold may still change.
+spec fn Studio.can_still_serve(self, message: Message) -> Bool {
+  @is_true_to(@past.before_now()) and message.is_sound(@past.before_now(), @desks)
+}
+
 spec fn nodes_are_sound(past: History, nodes: [Node]) -> Bool {
   past.starts_blank()
     and past.only_advances()
@@ -194,6 +209,16 @@ proof fn update_is_given_up(
 
   later = past.with_given_up_update()
   prove later.extends(past)
+}
+
+proof fn holders_make_updates(past: History, nodes: [Node]) {
+  require nodes_are_sound(past, nodes)
+  claim every assistant in 0..past.assistants() {
+    every version: Int {
+      past.is_made(past.now(), assistant, version)
+        == (2 * count_holders(nodes, assistant, version) > nodes.size)
+    }
+  }
 }
 
 proof fn sorted_holders(held: [Size], at: Size) {
