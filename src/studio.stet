@@ -1,6 +1,6 @@
 // The nodes, the desks and the network between them. The caller chooses what happens at each step,
 // so messages may be delayed, reordered, repeated or lost, and any machine may crash at any time.
-part proofs/studio
+part step_rules, proofs/studio
 
 import ./desk { Desk, Wait, desk_stays_sound }
 import ./history { History }
@@ -132,96 +132,28 @@ pub fn Studio.actor(self, action: Action) -> Machine? {
 
 // An action that isn't possible now, such as restarting a machine that's up, only passes the time.
 pub fn Studio.step(edit self, action: Action) -> Event? {
+  // The proofs' history gains this step, and no more. The named rules are in step_rules.stet.
   claim @now == old @now + 1 and @past.extends(old @past)
-  claim @glances == old @glances + if result is some(:returned(glance)) { [glance] } else { [] }
-  claim @finishes
-    == old @finishes
-      + if result is some(:finished(record)) { [Finish { step: @now, record }] } else { [] }
-  claim @give_ups
-    == old @give_ups
-      + if result is some(:gave_up(desk, _)) { [GiveUp { step: @now, desk }] } else { [] }
-  claim @past.published
-    == if result is some(:published(record)) {
-      (old @past).with_update(record).published
-    } else {
-      (old @past).published
-    }
+  claim outcomes_are_recorded(old self, result, self)
+  claim updates_are_recorded(old self, result, self)
 
-  claim @past.has_given_up_update
-    == ((old @past).has_given_up_update or result is some(:gave_up(_, :update(_))))
-  claim if result is some(:published(record)) {
-    action == :publish(record.owner, record.entry.progress)
-      and (old @desks)[record.owner].task is :viewed(view)
-      and record.view == view
-  }
+  // The caller can tell what happened from the event and the actor.
+  claim event_is_true(old self, action, result, self)
+  claim only_the_actor_changes(old self, action, self)
 
-  claim if action is :ask(desk) and (old @desks)[desk].task is :idle | :viewed(_) {
-    result == :asked(desk)
-  }
+  // A desk chooses when it starts to wait, and may stop.
+  claim a_free_desk_can_ask(old self, action, result)
+  claim a_waiting_desk_can_give_up(old self, action, result, self)
+  claim giving_up_is_silent(old self, action, self)
 
-  claim if result is some(:asked(desk)) { @desks[desk].requested_at() == @now }
-  claim if result is some(:returned(glance)) { glance.returned_at == @now }
-
-  // A desk can give up just when it's waiting, and is then idle. Nothing else changes, and no
-  // message is sent or called back.
-  claim if action is :give_up(desk) {
-    before = (old @desks)[desk]
-    if before.is_waiting() {
-      result is some(:gave_up(id, wait))
-        and id == desk
-        and before.waits_for(wait)
-        and @desks[desk].task is :idle
-    } else {
-      result is none and @desks[desk] == before
-    }
-  }
-
-  claim if action is :give_up(desk) {
-    @nodes == old @nodes
-      and @in_flight == old @in_flight
-      and @sent == old @sent
-      and every id, before in old @desks { id == desk or @desks[id] == before }
-  }
-
-  // No machine changes but the actor, so the simulator and the audit need look at no other.
-  claim @nodes.size == old @nodes.size and every at, before in old @nodes {
-    @nodes[at] == before or (old self).actor(action) == :node(at)
-  }
-
-  claim @desks.size == old @desks.size and every id, before in old @desks {
-    @desks[id] == before or (old self).actor(action) == :desk(id)
-  }
-
-  // Nothing but its own crash or giving up sets a waiting desk back, or drops its request.
-  claim @desks.size == old @desks.size and every id, before in old @desks {
-    if before.is_waiting() and action != :crash(:desk(id)) and action != :give_up(id) {
-      ends_wait(result, before) or @desks[id].is_nearer(before) or @desks[id].is_still_at(before)
-    }
-  }
-
-  // Three steps always bring it nearer. A resend asks each node that hasn't answered, a node that's
-  // up replies, and the reply counts.
-  claim if action is :resend(desk) and @desks[desk].is_waiting() {
-    every node, has_answered in @desks[desk].answered { has_answered or @is_asking(desk, node) }
-  }
-
-  claim if action is :deliver(id)
-      and (old @in_flight).get(id) is some(message)
-      and (old self).is_open_request(message)
-      and (old @nodes)[message.node].is_up {
-    @in_flight.get(old @sent) is some(reply)
-      and (reply.desk, reply.node) == (message.desk, message.node)
-      and @is_awaited_reply(reply)
-  }
-
-  claim if action is :deliver(id)
-      and (old @in_flight).get(id) is some(message)
-      and (old self).is_awaited_reply(message) {
-    before = (old @desks)[message.desk]
-    ends_wait(result, before) or @desks[message.desk].is_nearer(before)
-  }
+  // Others can't undo a waiting desk's progress, and three steps always bring it nearer.
+  claim no_desk_is_set_back(old self, action, result, self)
+  claim a_resend_asks_again(action, self)
+  claim a_live_node_replies(old self, action, self)
+  claim an_awaited_reply_counts(old self, action, result, self)
 
   @pass_time()
+  prove @past.before_now() == old @past
   match action {
     :ask(desk) => @ask(desk)
     :publish(desk, progress) => @publish(desk, progress)

@@ -66,35 +66,6 @@ spec fn GiveUp.is_final(self, now: Int, desks: [Desk], glances: [Glance]) -> Boo
     }
 }
 
-// The event gives the desk what it was waiting for.
-spec fn ends_wait(event: Event?, desk: Desk) -> Bool {
-  match event {
-    some(:returned(glance)) => glance.desk == desk.id and glance.requested_at == desk.requested_at()
-    some(:finished(record)) => record.owner == desk.id and desk.task == :writing(record)
-    else => false
-  }
-}
-
-// The message is its desk's current request, to a node that hasn't answered it.
-spec fn Studio.is_open_request(self, message: Message) -> Bool {
-  desk = @desks.get(message.desk) else return false
-  message.body is :request(request)
-    and desk.request() == request
-    and message.round == desk.round
-    and desk.answered.get(message.node) == false
-}
-
-spec fn Studio.is_asking(self, desk: Int, node: Int) -> Bool {
-  any _, message in @in_flight {
-    message.desk == desk and message.node == node and @is_open_request(message)
-  }
-}
-
-spec fn Studio.is_awaited_reply(self, message: Message) -> Bool {
-  desk = @desks.get(message.desk) else return false
-  message.body is :reply(reply) and desk.awaits(message.node, message.round, reply)
-}
-
 // Some desk returned this view as its own.
 pub spec fn was_taken(glances: [Glance], view: View) -> Bool {
   any glance in glances {
