@@ -6,7 +6,8 @@ import ./records { Step }
 import ./report as words
 import ./script { Refusal, Script, Sentence }
 import ./session { Session, Summary }
-import ./simulator { Settings }
+import ./settings { Settings }
+import ./simulator
 import ./studio { Action, Event, Machine, MessageId, Studio }
 
 data Route { desk: Size, node: Size }
@@ -35,7 +36,7 @@ pub fn run<E>(
   claim if succeeds { has_passed_every_step() }
   claim if Audit.observe failed _ { fails Violation }
 
-  var director = Director { session: settings.new_session() }
+  var director = Director { session: Session(settings) }
   for line in script.lines {
     director.line = line.number
     director.follow(line.sentence, report, show)

@@ -1,6 +1,6 @@
 import random
 import ./pages { Chapter }
-import ./simulator { Faults }
+import ./settings { Faults }
 import ./transcript
 
 const small = Settings {
@@ -103,7 +103,7 @@ test "a line that can't happen says why, and none of it happens" {
     ("Aki asks; Aki sends to 1", "Aki hears from 1 1", "Node 1 has no reply left for Aki to hear"),
     ("Aki asks; Aki sends to 1", "Ben hears from 1", "Node 1 has no reply left for Ben to hear"),
   )
-  var director = Director { session: small.new_session(), line: 7 }
+  var director = Director { session: Session(small), line: 7 }
   for earlier in script_of(before).lines {
     director.follow(earlier.sentence, (_, _, _) => {}, _ => {})
   }
@@ -212,7 +212,7 @@ fn draw_line(edit rng: random.Rng, settings: Settings, name: Str, is_short: Bool
 // One desk at a time gets a run of lines, so that the others are left in the middle of their work.
 // A line that can't happen is left out, and each of the rest is followed by `show`.
 fn draw_script(edit rng: random.Rng, settings: Settings, is_short: Bool, gives_up: Bool) -> Text {
-  var director = Director { session: settings.new_session() }, text = ""
+  var director = Director { session: Session(settings) }, text = ""
   for _ in 0..rng.below(40) {
     desk = rng.below(director.session.studio.desks.size)
     name = director.name(desk)
@@ -285,7 +285,7 @@ test "slow readers borrow just when the rule says, from assistants who often giv
   var rng = random.new(seed), output = List<Text>()
   chapter = Chapter { pages: 100, assistants: rng.between(1, 3) }
   settings = Settings { ..small, chapter, readers: 2 }
-  var director = Director { session: settings.new_session() }
+  var director = Director { session: Session(settings) }
   for _ in 0..100 {
     desk = rng.below(director.session.studio.desks.size)
     turn = draw_turn(edit rng, director.name(desk), desk >= chapter.assistants)
@@ -304,7 +304,7 @@ test "slow readers borrow just when the rule says, from assistants who often giv
 }
 
 test "a script stops just after the first view that breaks a rule" {
-  var director = Director { session: small.new_session() }, views = 0
+  var director = Director { session: Session(small) }, views = 0
   for line in script_of(viewed).lines {
     director.follow(line.sentence, (_, _, _) => {}, _ => {})
   }

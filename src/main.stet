@@ -6,7 +6,7 @@ import ./director
 import ./pages { Chapter, Count }
 import ./report
 import ./script { Refusal, Script }
-import ./simulator { Faults, MessagePercent, Percent, Settings }
+import ./settings { Faults, MessagePercent, Percent, Settings }
 import ./studio { Studio }
 
 // Simulates a manga studio, and prints each view of its desks with the reason to trust it.

@@ -4,7 +4,7 @@ import ./pages { Chapter, Pages, Progress, Stage }
 import ./records { Step, versions }
 import ./scan { Glance }
 import ./session { Summary }
-import ./simulator { Settings }
+import ./settings { Settings }
 import ./studio { Event, Machine, Studio }
 
 const names: List<Text> = ["Aki", "Ben", "Chie", "Dai", "Emi", "Fumi", "Gen", "Hana"]

@@ -2,7 +2,7 @@
 // comes.
 import ./pages { Chore }
 import ./report
-import ./simulator { Settings }
+import ./settings { Settings }
 import ./studio { Machine }
 
 // Desks and nodes are numbered from 0, as in the studio.

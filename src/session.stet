@@ -2,8 +2,9 @@
 import ./audit { Audit }
 import ./guarantees
 import ./handover { keeps_to_chores }
-import ./pages { Chapter, Count }
+import ./pages { Chapter }
 import ./records { Step }
+import ./settings { Settings }
 import ./studio { Action, Event, Machine, Studio }
 
 pub type Ending =
@@ -31,8 +32,9 @@ pub type Session {
 }
   claim keeps_to_chores(@chapter, @studio.past.published)
 
-pub fn Session.new(chapter: Chapter, nodes: Count, readers: Size) -> Session {
-  studio = Studio(nodes, chapter.assistants, readers)
+pub fn Session.new(settings: Settings) -> Session {
+  chapter = settings.chapter
+  studio = Studio(settings.nodes, chapter.assistants, settings.readers)
   audit = Audit(chapter, studio.desks.size)
   Session { chapter, studio, audit }
 }

@@ -1,9 +1,10 @@
 // Runs a studio through one chapter, on a schedule that's drawn from a seed. Assistants do their
 // chores and readers keep looking, each until they see the chapter finished.
 import random
-import ./pages { Chapter, Chore, Count }
+import ./pages { Chapter, Chore }
 import ./records { Step, View }
 import ./session { Session, Summary }
+import ./settings { Settings }
 import ./studio { Action, Event, Machine, MessageId }
 
 // These times, in simulated ticks, only decide the order of the steps. Readers are further from the
@@ -17,28 +18,6 @@ const idle_pause = 300
 const resend_after = 200
 const crash_delay = 6
 const longest_outage = 400
-
-pub type Percent = Int where 0 <= it <= 100
-
-// If every message were lost or repeated, a run would never end.
-pub type MessagePercent = Int where 0 <= it <= 99
-
-pub data Faults {
-  loss: MessagePercent = 0,
-  repeats: MessagePercent = 0,
-  crashes: Percent = 0,  // The chance that a machine crashes just after an update starts.
-  dead_nodes: Size = 0,  // How many nodes fail for good, each just after some update starts.
-}
-
-pub data Settings {
-  chapter: Chapter,
-  readers: Size,
-  nodes: Count,
-  seed: Int,
-  faults: Faults = Faults {},
-} where faults.dead_nodes <= nodes
-
-pub fn Settings.new_session(self) -> Session { Session(@chapter, @nodes, @readers) }
 
 type Task =
   | carry(MessageId)

@@ -1,4 +1,5 @@
 import ./pages { Progress }
+import ./settings { Faults, Percent }
 
 type Few = Int where 1 <= it <= 5
 type Readers = Int where 0 <= it <= 3
@@ -14,10 +15,10 @@ const usual = Settings {
 }
 
 fn run<E>(settings: Settings, report: fn(Step, Event) fails E) -> Summary {
-  play(settings, settings.new_session(), (_, step, event) => report(step, event))
+  play(settings, Session(settings), (_, step, event) => report(step, event))
 }
 
-fn new_simulator(settings: Settings) -> Simulator { Simulator(settings, settings.new_session()) }
+fn new_simulator(settings: Settings) -> Simulator { Simulator(settings, Session(settings)) }
 
 fn Simulator.step(edit self, action: Action) -> Event? {
   @session.step(action, (_, _, _) => {})
@@ -220,7 +221,7 @@ test "a run stops just after the first view that breaks a rule" {
 }
 
 test "a session that's taken over has each message that's in flight delivered, and no other" {
-  var session = usual.new_session()
+  var session = Session(usual)
   for action in [Action.ask(0), :deliver(0), :deliver(1), :deliver(5), :crash(:desk(0))] {
     _ = session.step(action, (_, _, _) => {})
   }

@@ -3,13 +3,15 @@ import server/scenarios { CommandResult }
 import /src/main { run_script, run_tool }
 import /src/pages { Chapter }
 import /src/report
-import /src/simulator { Faults, Settings }
+import /src/session { Session }
+import /src/settings { Faults, Settings }
+import /src/simulator
 
 with scenarios
 
 // What a quiet run should print, if the simulator is given these settings.
 fn quiet_output(settings: Settings) -> Text {
-  summary = simulator.play(settings, settings.new_session(), (_, _, _) => {})
+  summary = simulator.play(settings, Session(settings), (_, _, _) => {})
   "{report.heading(settings)}\n{report.closing(summary)}\n"
 }
 
