@@ -1,9 +1,9 @@
 // Runs a studio on a schedule that the user wrote. Nothing happens unless a line says so, and each
 // line is checked in full before any of it happens.
 import ./audit { Audit, Violation }
+import ./names
 import ./pages { Chapter, Chore, Progress }
 import ./records { Step }
-import ./report as words
 import ./script { Refusal, Script, Sentence }
 import ./session { Session, Summary }
 import ./settings { Settings }
@@ -244,8 +244,8 @@ fn Director.check_down(self, machine: Machine) {
 }
 
 fn Director.refusal(self, reason: Str) -> Refusal { Refusal { line: @line, reason } }
-fn Director.name(self, desk: Size) -> Text { words.name(@session.chapter, desk) }
+fn Director.name(self, desk: Size) -> Text { names.desk_name(@session.chapter, desk) }
 
 fn Director.machine_name(self, machine: Machine) -> Text {
-  words.machine_name(@session.chapter, machine)
+  names.machine_name(@session.chapter, machine)
 }

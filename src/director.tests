@@ -1,5 +1,6 @@
 import random
 import ./pages { Chapter }
+import ./report
 import ./settings { Faults }
 import ./transcript
 
@@ -256,11 +257,11 @@ test "any script gives true views, and play then finishes the chapter" (
     settings,
     schedule,
     (_, step, event) => {
-      if words.describe(chapter, step, event) is some(text) { output.push(text) }
+      if report.describe(chapter, step, event) is some(text) { output.push(text) }
       if event is :gave_up(_, :update(_)) { unfinished += 1 }
       if event is :repeated(_) { unfinished -= 1 }
     },
-    now => shown.push(words.state(chapter, now)),
+    now => shown.push(report.state(chapter, now)),
   )
 
   expect summary.ending is :finished and summary.updates == 5 * chapter.pages - unfinished
@@ -292,7 +293,7 @@ test "slow readers borrow just when the rule says, from assistants who often giv
     for line in script.parse(settings, turn.join("\n")).lines {
       director.follow(
         line.sentence,
-        (_, step, event) => if words.describe(chapter, step, event) is some(text) {
+        (_, step, event) => if report.describe(chapter, step, event) is some(text) {
           output.push(text)
         },
         _ => {},

@@ -1,13 +1,13 @@
 // Puts a run into words.
 import ./desk { Desk }
+import ./names { desk_name, machine_name }
 import ./pages { Chapter, Pages, Progress, Stage }
 import ./records { Step, versions }
 import ./scan { Glance }
 import ./session { Summary }
 import ./settings { Settings }
-import ./studio { Event, Machine, Studio }
+import ./studio { Event, Studio }
 
-const names: List<Text> = ["Aki", "Ben", "Chie", "Dai", "Emi", "Fumi", "Gen", "Hana"]
 const step_width = 6
 
 pub fn heading(settings: Settings) -> Text {
@@ -25,13 +25,15 @@ pub fn describe(chapter: Chapter, step: Step, event: Event) -> Text? {
     :returned(glance) => glance_lines(chapter, glance)
     :published(record) | :repeated(record) => {
       list = page_list(chapter, record.owner, record.entry.progress)
-      ["{name(chapter, record.owner)} starts update {record.entry.version}: {list}"]
+      ["{desk_name(chapter, record.owner)} starts update {record.entry.version}: {list}"]
     }
-    :finished(record) => ["{name(chapter, record.owner)} finishes update {record.entry.version}"]
-    :gave_up(desk, :view(requested_at)) => [
-      "{name(chapter, desk)} gives up the view asked for at step {requested_at}",
+    :finished(record) => [
+      "{desk_name(chapter, record.owner)} finishes update {record.entry.version}",
     ]
-    :gave_up(desk, :update(version)) => ["{name(chapter, desk)} gives up update {version}"]
+    :gave_up(desk, :view(requested_at)) => [
+      "{desk_name(chapter, desk)} gives up the view asked for at step {requested_at}",
+    ]
+    :gave_up(desk, :update(version)) => ["{desk_name(chapter, desk)} gives up update {version}"]
     :crashed(machine) => ["{machine_name(chapter, machine)} crashes"]
     :restarted(machine) => ["{machine_name(chapter, machine)} restarts"]
   }
@@ -62,7 +64,7 @@ fn desk_state(chapter: Chapter, desk: Desk) -> Text? {
     :writing(record) => "writing update {record.entry.version}, {heard_from(desk)}"
   }
 
-  "{name(chapter, desk.id)} is {doing}."
+  "{desk_name(chapter, desk.id)} is {doing}."
 }
 
 fn heard_from(desk: Desk) -> Text {
@@ -99,11 +101,11 @@ pub fn closing(summary: Summary) -> Text {
 
 fn glance_lines(chapter: Chapter, glance: Glance) -> List<Text> {
   var lines: List<Text> = [
-    "{name(chapter, glance.desk)} gets the view asked for at step {glance.requested_at}",
+    "{desk_name(chapter, glance.desk)} gets the view asked for at step {glance.requested_at}",
   ]
   for assistant, entry in glance.view.entries {
     list = page_list(chapter, assistant, entry.progress)
-    lines.push("{name(chapter, assistant)} at update {entry.version}: {list}")
+    lines.push("{desk_name(chapter, assistant)} at update {entry.version}: {list}")
   }
 
   collects = glance.collects.map(found => version_list(found))
@@ -120,9 +122,10 @@ fn justification(chapter: Chapter, glance: Glance) -> List<Text> {
     :borrowed_from(lender) => {
       (first, last) =
         (glance.collects[0][lender], glance.collects[glance.collects.size - 1][lender])
-      taken = "{name(chapter, view.taken_by)} took it in steps {view.started_at}-{view.finished_at}"
+      taken =
+        "{desk_name(chapter, view.taken_by)} took it in steps {view.started_at}-{view.finished_at}"
       [
-        "{name(chapter, lender)} went from update {first} to {last}, so this view is borrowed from update {last}.",
+        "{desk_name(chapter, lender)} went from update {first} to {last}, so this view is borrowed from update {last}.",
         "{taken}, within this request. The desks stood this way at step {view.instant}.",
       ]
     }
@@ -139,29 +142,4 @@ fn pile_text(stage: Stage, pile: Pages) -> Text? {
   (first, last) = (pile.first, pile.end - 1)
   if first > last { return none }
   if first == last { "{stage.label} {first}" } else { "{stage.label} {first}-{last}" }
-}
-
-pub fn name(chapter: Chapter, desk: Size) -> Text {
-  if desk >= chapter.assistants { return "Reader {desk - chapter.assistants + 1}" }
-  if desk < names.size { names[desk] } else { "Assistant {desk + 1}" }
-}
-
-// The desk whose name is printed just like this, if the studio has one.
-pub fn desk_named(settings: Settings, text: Str) -> Size? {
-  assistants = settings.chapter.assistants
-  desk = match text.cut(' ') {
-    ("Reader", some(number)) => assistants + (try u32.of(try number.to_int())) - 1
-    ("Assistant", some(number)) => Int(try u32.of(try number.to_int())) - 1
-    else => try names.find_where(known => known == text)
-  }
-
-  is_in_studio = 0 <= desk < assistants + settings.readers
-  if is_in_studio and name(settings.chapter, desk) == text { desk } else { none }
-}
-
-pub fn machine_name(chapter: Chapter, machine: Machine) -> Text {
-  match machine {
-    :node(node) => "Node {node + 1}"
-    :desk(desk) => "{name(chapter, desk)}'s desk"
-  }
 }

@@ -40,7 +40,7 @@ test "crashes and restarts name the machine" {
 
 test "a large studio numbers the assistants that it has no names for" {
   large = Chapter { pages: 1, assistants: 9 }
-  expect [7, 8, 9].map(desk => name(large, desk)) == ["Hana", "Assistant 9", "Reader 1"]
+  expect [7, 8, 9].map(desk => desk_name(large, desk)) == ["Hana", "Assistant 9", "Reader 1"]
   expect page_list(large, 8, Progress {}) == "no pages"
 }
 

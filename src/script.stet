@@ -1,7 +1,7 @@
 // Reads a schedule that the user wrote. Whether a line can happen is only known when its turn
 // comes.
+import ./names
 import ./pages { Chore }
-import ./report
 import ./settings { Settings }
 import ./studio { Machine }
 
@@ -55,24 +55,19 @@ pub fn parse(settings: Settings, text: Str) -> Script {
 fn with_lf_endings(text: Str) -> Text { text.replace("\r\n", "\n").replace("\r", "\n") }
 
 fn Parser.sentence(self) -> Sentence {
-  if @lacks_a_desk_number() { fail @not_understood() }
+  // This comes first, or "Reader finishes on 1" would be refused for naming "Reader finishes".
+  if names.lacks_a_number(@words) { fail @not_understood() }
+
   match @words {
     ["show"] => :show
     ["Node", number, "crashes"] => :crash(:node(@node(number)))
     ["Node", number, "restarts"] => :restart(:node(@node(number)))
     ["Node", ..] | [_] => fail @not_understood()
-    ["Reader" | "Assistant", ..] => @desk_sentence(@desk(@words[..2]), @words[2..])
-    else => @desk_sentence(@desk(@words[..1]), @words[1..])
+    else => {
+      verb_at = names.words_in_name(@words[0])
+      @desk_sentence(@desk(@words[..verb_at]), @words[verb_at..])
+    }
   }
-}
-
-fn Parser.lacks_a_desk_number(self) -> Bool {
-  for at in 1..@words.size {
-    is_number = @words[at].bytes.all(byte => byte.is_digit())
-    if @words[at - 1] is "Reader" | "Assistant" and not is_number { return true }
-  }
-
-  false
 }
 
 fn Parser.desk_sentence(self, desk: Size, words: [Str]) -> Sentence {
@@ -97,7 +92,7 @@ fn Parser.desk_sentence(self, desk: Size, words: [Str]) -> Sentence {
 
 fn Parser.desk(self, words: [Str]) -> Size {
   name = words.join(" ")
-  report.desk_named(@settings, name) else fail @refusal("the studio has no desk called {name}")
+  names.desk_named(@settings, name) else fail @refusal("the studio has no desk called {name}")
 }
 
 fn Parser.nodes(self, numbers: [Str]) -> List<Size> { numbers.map(number => @node(number)) }
