@@ -20,12 +20,12 @@ type Director {
   held: Map<Route, Deque<MessageId>> = Map(),  // The replies that are held back, oldest first.
 }
 
-// Passes each event to `report`, and the studio to `show` when a line says so. It fails with a
+// Passes each event to `on_event`, and the studio to `show` when a line says so. It fails with a
 // Refusal at a line that can't happen, and with a Violation just after a view that breaks a rule.
 pub fn run<E>(
   settings: Settings,
   script: Script,
-  report: fn(Chapter, Step, Event) fails E,
+  on_event: fn(Chapter, Step, Event) fails E,
   show: fn(Studio),
 ) -> Summary {
   // The audit is shown each step's actor and event, before the next is taken or the run succeeds.
@@ -39,11 +39,11 @@ pub fn run<E>(
   var director = Director { session: Session(settings) }
   for line in script.lines {
     director.line = line.number
-    director.follow(line.sentence, report, show)
+    director.follow(line.sentence, on_event, show)
   }
 
   if not script.plays { return director.session.summary(:script_over) }
-  simulator.play(settings, take director.session, report)
+  simulator.play(settings, take director.session, on_event)
 }
 
 spec fn has_passed_every_step() -> Bool {
@@ -53,7 +53,7 @@ spec fn has_passed_every_step() -> Bool {
 fn Director.follow<E>(
   edit self,
   sentence: Sentence,
-  report: fn(Chapter, Step, Event) fails E,
+  on_event: fn(Chapter, Step, Event) fails E,
   show: fn(Studio),
 ) {
   // None of a line that's refused happens.
@@ -64,36 +64,36 @@ fn Director.follow<E>(
   match sentence {
     :ask(desk) => {
       @check_free(desk)
-      @step(:ask(desk), report)
+      @step(:ask(desk), on_event)
     }
-    :start(desk, chore) => @step(:publish(desk, @progress_after(desk, chore)), report)
+    :start(desk, chore) => @step(:publish(desk, @progress_after(desk, chore)), on_event)
     :give_up(desk) => {
       @check_waiting(desk)
-      @step(:give_up(desk), report)
+      @step(:give_up(desk), on_event)
     }
     :crash(machine) => {
       @check_up(machine)
-      @step(:crash(machine), report)
+      @step(:crash(machine), on_event)
     }
     :restart(machine) => {
       @check_down(machine)
-      @step(:restart(machine), report)
+      @step(:restart(machine), on_event)
     }
-    :reach(desk, nodes) => for request in @requests_to(desk, nodes) { @reach(request, report) }
+    :reach(desk, nodes) => for request in @requests_to(desk, nodes) { @reach(request, on_event) }
     :send(desk, nodes) => for at, request in @requests_to(desk, nodes) {
-      reply = @send(request, report)
+      reply = @send(request, on_event)
       @held.get_or_insert(Route { desk, node: nodes[at] }, Deque()).push_back(reply)
     }
     :hear(desk, nodes) => {
       @check_held(desk, nodes)
       for node in nodes {
         reply = @held[Route { desk, node }].pop_front() else panic("the replies were counted")
-        @step(:deliver(reply), report)
+        @step(:deliver(reply), on_event)
       }
     }
     :finish(desk, nodes) => {
       @check_waiting(desk)
-      @finish(desk, nodes else List.filled_by(@session.studio.nodes.size, node => node), report)
+      @finish(desk, nodes else List.filled_by(@session.studio.nodes.size, node => node), on_event)
     }
     :show => show(@session.studio)
   }
@@ -103,7 +103,7 @@ fn Director.finish<E>(
   edit self,
   desk: Size,
   nodes: [Size],
-  report: fn(Chapter, Step, Event) fails E,
+  on_event: fn(Chapter, Step, Event) fails E,
 ) {
   claim if succeeds { has_passed_every_step() }
   claim if Audit.observe failed _ { fails Violation }
@@ -113,34 +113,34 @@ fn Director.finish<E>(
   while at < nodes.size and @is_waiting(desk) {
     (node, round) = (nodes[at], @session.studio.desks[desk].round)
     if @session.studio.is_up(:node(node)) and @open_request(desk, node) is some(request) {
-      @reach(request, report)
+      @reach(request, on_event)
     }
 
     at = if @session.studio.desks[desk].round == round { at + 1 } else { 0 }
   }
 }
 
-fn Director.reach<E>(edit self, request: MessageId, report: fn(Chapter, Step, Event) fails E) {
-  reply = @send(request, report)
-  @step(:deliver(reply), report)
+fn Director.reach<E>(edit self, request: MessageId, on_event: fn(Chapter, Step, Event) fails E) {
+  reply = @send(request, on_event)
+  @step(:deliver(reply), on_event)
 }
 
 // Takes a request to its node, which has to be up, and returns the reply.
 fn Director.send<E>(
   edit self,
   request: MessageId,
-  report: fn(Chapter, Step, Event) fails E,
+  on_event: fn(Chapter, Step, Event) fails E,
 ) -> MessageId {
   reply = @session.studio.sent
-  @step(:deliver(request), report)
+  @step(:deliver(request), on_event)
   reply
 }
 
-fn Director.step<E>(edit self, action: Action, report: fn(Chapter, Step, Event) fails E) {
+fn Director.step<E>(edit self, action: Action, on_event: fn(Chapter, Step, Event) fails E) {
   proved require @session.allows(action)
 
   first_new = @session.studio.sent
-  _ = @session.step(action, report)
+  _ = @session.step(action, on_event)
   for id in first_new..@session.studio.sent {
     message = @session.studio.in_flight[id]
     if message.body is :request(_) {

@@ -46,12 +46,12 @@ pub spec fn Session.allows(self, action: Action) -> Bool {
     and @chapter.allows(view.desks(), desk, progress)
 }
 
-// Passes any event to `report`, with the chapter whose pages its view is proved to list. It fails
+// Passes any event to `on_event`, with the chapter whose pages its view is proved to list. It fails
 // with a Violation just after a view that breaks a rule.
 pub fn Session.step<E>(
   edit self,
   action: Action,
-  report: fn(Chapter, Step, Event) fails E,
+  on_event: fn(Chapter, Step, Event) fails E,
 ) -> Event? {
   proved require @allows(action)
 
@@ -62,7 +62,7 @@ pub fn Session.step<E>(
       guarantees.no_view_loses_a_page(@studio, @chapter, glance)
     }
 
-    report(@chapter, @studio.now, happened)
+    on_event(@chapter, @studio.now, happened)
     @counts.count(happened)
   }
 

@@ -44,20 +44,20 @@ type Simulator {
 }
   claim @session.chapter == @settings.chapter
 
-// Takes over a session at any point, and plays it to the end. Passes each event to `report`, and
+// Takes over a session at any point, and plays it to the end. Passes each event to `on_event`, and
 // fails with a Violation just after a view that breaks a rule.
 pub fn play<E>(
   settings: Settings,
   take session: Session,
-  report: fn(Chapter, Step, Event) fails E,
+  on_event: fn(Chapter, Step, Event) fails E,
 ) -> Summary {
   var simulator = Simulator(settings, session)
-  simulator.run(report)
+  simulator.run(on_event)
 }
 
-fn Simulator.run<E>(edit self, report: fn(Chapter, Step, Event) fails E) -> Summary {
+fn Simulator.run<E>(edit self, on_event: fn(Chapter, Step, Event) fails E) -> Summary {
   while @next_action() is some(action) {
-    if @session.step(action, report) is some(event) { @plan_faults(event) }
+    if @session.step(action, on_event) is some(event) { @plan_faults(event) }
   }
 
   is_finished = @is_finished()

@@ -14,8 +14,8 @@ const usual = Settings {
   seed: 1,
 }
 
-fn run<E>(settings: Settings, report: fn(Step, Event) fails E) -> Summary {
-  play(settings, Session(settings), (_, step, event) => report(step, event))
+fn run<E>(settings: Settings, on_event: fn(Step, Event) fails E) -> Summary {
+  play(settings, Session(settings), (_, step, event) => on_event(step, event))
 }
 
 fn new_simulator(settings: Settings) -> Simulator { Simulator(settings, Session(settings)) }
