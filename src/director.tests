@@ -1,6 +1,7 @@
 import random
 import ./pages { Chapter }
 import ./report
+import ./runs { events_of, script_of }
 import ./settings { Faults }
 import ./transcript
 
@@ -11,17 +12,15 @@ const small = Settings {
   seed: 1,
 }
 
-// The scripts here have "; " between their lines.
-fn script_of(text: Str) -> Script { script.parse(small, text.replace("; ", "\n")) }
-
-fn summary_of(text: Str) -> Summary {
-  run(small, script_of(text), (_, _, _) => {}, _ => {})
+fn summary_of(text: Str, settings: Settings = small) -> Summary {
+  run(settings, script_of(settings, text), (_, _, _) => {}, _ => {})
 }
 
-fn events_of(text: Str) -> List<(Step, Event)> {
-  var events = List<(Step, Event)>()
-  _ = run(small, script_of(text), (_, step, event) => events.push((step, event)), _ => {})
-  events
+// Follows these lines, and reports nothing.
+fn Director.follow_all(edit self, text: Str, settings: Settings = small) {
+  for line in script_of(settings, text).lines {
+    @follow(line.sentence, (_, _, _) => {}, _ => {})
+  }
 }
 
 const viewed = "Aki asks; Aki finishes"
@@ -105,17 +104,10 @@ test "a line that can't happen says why, and none of it happens" {
     ("Aki asks; Aki sends to 1", "Ben hears from 1", "Node 1 has no reply left for Ben to hear"),
   )
   var director = Director { session: Session(small), line: 7 }
-  for earlier in script_of(before).lines {
-    director.follow(earlier.sentence, (_, _, _) => {}, _ => {})
-  }
+  director.follow_all(before)
 
   steps = director.session.studio.now
-  expect director.follow(
-    script_of(line).lines[0].sentence,
-    (_, _, _) => {},
-    _ => {},
-  ) fails Refusal { line: 7, reason }
-
+  expect director.follow_all(line) fails Refusal { line: 7, reason }
   expect director.session.studio.now == steps
 }
 
@@ -152,9 +144,9 @@ test "a held reply arrives whoever has crashed since" {
 
 test "a desk finishes on the first nodes that it can, afresh for each request" {
   start = "Aki asks; Aki sends to 3"
-  expect events_of("{start}; Aki finishes on 3 3 2 1")
-    == events_of("{start}; Aki reaches 2 1; Aki reaches 3 2; Aki reaches 3 2")
-  expect events_of("{start}; Aki finishes on 3 3 2 1; Aki hears from 3").size == 2
+  expect events_of(small, "{start}; Aki finishes on 3 3 2 1")
+    == events_of(small, "{start}; Aki reaches 2 1; Aki reaches 3 2; Aki reaches 3 2")
+  expect events_of(small, "{start}; Aki finishes on 3 3 2 1; Aki hears from 3").size == 2
 }
 
 test "a desk that runs out of nodes stays waiting" {
@@ -166,7 +158,8 @@ test "a desk that runs out of nodes stays waiting" {
 test "play restarts whatever is down, and the steps and counts carry on" {
   start = "{viewed}; Aki inks; Aki sends to 1; Reader 1 asks; Reader 1 sends to 2 3"
   crashes = "Aki crashes; Ben crashes; Node 1 crashes; Node 2 crashes; Node 3 crashes"
-  (before, events) = (events_of("{start}; {crashes}"), events_of("{start}; {crashes}; play"))
+  (before, events) =
+    (events_of(small, "{start}; {crashes}"), events_of(small, "{start}; {crashes}; play"))
   expect events[..before.size] == before and events[before.size].0 > before[before.size - 1].0
   expect events.count(((_, event)) => event is :restarted(_)) == 5
 
@@ -177,7 +170,7 @@ test "play restarts whatever is down, and the steps and counts carry on" {
 
 test "once a view shows a given-up update, any chore may follow it" {
   given_up = "{has_a_choice}; Aki receives; Aki sends to 3; Aki gives up"
-  events = events_of("{given_up}; Aki asks; Aki finishes on 3 1; Aki inks; Aki finishes")
+  events = events_of(small, "{given_up}; Aki asks; Aki finishes on 3 1; Aki inks; Aki finishes")
   expect events.last() is some((_, :finished(record)))
     and record.entry.version == 2
     and record.entry.progress == Progress { inked: 1, received: 1 }
@@ -188,7 +181,7 @@ test "play finishes the chapter, however far a given-up update had got" {
   since = each("", viewed, "Aki crashes", "Aki asks; Aki gives up")
   text = "{has_a_choice}; Aki receives; {sent}; Aki gives up; {since}; play"
   settings = Settings { ..small, seed: each(1..=3), faults: Faults { loss: each(0, 60) } }
-  expect run(settings, script_of(text), (_, _, _) => {}, _ => {}).ending is :finished
+  expect summary_of(text, settings).ending is :finished
 }
 
 const chores: List<Text> = ["inks", "hands on", "receives", "strikes off", "tones"]
@@ -226,9 +219,8 @@ fn draw_script(edit rng: random.Rng, settings: Settings, is_short: Bool, gives_u
         draw_line(edit rng, settings, name, is_short)
       }
 
-      (sentence, steps) =
-        (script.parse(settings, line).lines[0].sentence, director.session.studio.now)
-      director.follow(sentence, (_, _, _) => {}, _ => {}) catch Refusal(_) {
+      steps = director.session.studio.now
+      director.follow_all(line, settings) catch Refusal(_) {
         expect director.session.studio.now == steps
         continue
       }
@@ -306,15 +298,11 @@ test "slow readers borrow just when the rule says, from assistants who often giv
 
 test "a script stops just after the first view that breaks a rule" {
   var director = Director { session: Session(small) }, views = 0
-  for line in script_of(viewed).lines {
-    director.follow(line.sentence, (_, _, _) => {}, _ => {})
-  }
+  director.follow_all(viewed)
 
   // No sentence could strike off a page that nobody has received.
   director.step(:publish(0, Progress { inked: 1, handed_on: 1, struck_off: 1 }), (_, _, _) => {})
-  for line in script_of("Aki finishes; Ben asks").lines {
-    director.follow(line.sentence, (_, _, _) => {}, _ => {})
-  }
+  director.follow_all("Aki finishes; Ben asks")
 
   expect director.follow(:finish(1, none), (_, _, _) => { views += 1 }, _ => {}) fails :lost_page
   expect views == 1

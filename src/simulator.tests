@@ -1,4 +1,5 @@
 import ./pages { Progress }
+import ./runs { events_of }
 import ./settings { Faults, Percent }
 
 type Few = Int where 1 <= it <= 5
@@ -22,12 +23,6 @@ fn new_simulator(settings: Settings) -> Simulator { Simulator(settings, Session(
 
 fn Simulator.step(edit self, action: Action) -> Event? {
   @session.step(action, (_, _, _) => {})
-}
-
-fn events_of(settings: Settings) -> List<(Step, Event)> {
-  var events = List<(Step, Event)>()
-  _ = run(settings, (step, event) => events.push((step, event)))
-  events
 }
 
 // The audit fails the run if any view breaks a rule.
