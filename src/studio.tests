@@ -220,23 +220,47 @@ fn Studio.unkind_action(
   }
 }
 
+// What happens at one step, and whose turn it is.
+data Move { desk: Size, action: Action }
+
+// A new studio, and what to do with it.
+data Schedule { studio: Studio, assistants: Size, moves: List<Move> }
+
 // One desk at a time runs for a while and is then frozen, which leaves updates half made for far
-// longer than the simulator's delays do.
-test "no view breaks a rule on an unkind schedule" (seed: u32, gives_up: Bool) {
-  var rng = random.new(seed)
+// longer than the simulator's delays do. Each turn has fewer steps than the limit for its desk.
+fn unkind_schedule(
+  edit rng: random.Rng,
+  gives_up: Bool,
+  turns: Size,
+  assistant_limit: Size,
+  reader_limit: Size,
+) -> Schedule {
   (nodes, assistants) = (rng.between(2, 4), rng.between(1, 3))
-  var studio = Studio(nodes, assistants, 2), views = 0
-  var audit = Audit(Chapter { pages: 1000, assistants }, studio.desks.size)
-  for _ in 0..400 {
+  start = Studio(nodes, assistants, 2)
+  var studio = copy start, moves = List<Move>()
+  for _ in 0..turns {
     desk = rng.below(studio.desks.size)
     reachable = rng.sample(List.filled_by(nodes, node => Size(node)), rng.between(1, nodes))
-    for _ in 0..rng.below(20) {
+    for _ in 0..rng.below(if desk < assistants { assistant_limit } else { reader_limit }) {
       action = studio.unkind_action(edit rng, desk, reachable, gives_up)
-      actor = studio.actor(action)
-      event = studio.step(action)
-      audit.observe(studio.now, studio.nodes, actor, event)
-      if event is some(:returned(_)) { views += 1 }
+      _ = studio.step(action)
+      moves.push(Move { desk, action })
     }
+  }
+
+  Schedule { studio: start, assistants, moves }
+}
+
+test "no view breaks a rule on an unkind schedule" (seed: u32, gives_up: Bool) {
+  var rng = random.new(seed)
+  schedule = unkind_schedule(edit rng, gives_up, turns: 400, assistant_limit: 20, reader_limit: 20)
+  var studio = copy schedule.studio, views = 0
+  var audit = Audit(Chapter { pages: 1000, assistants: schedule.assistants }, studio.desks.size)
+  for move in schedule.moves {
+    actor = studio.actor(move.action)
+    event = studio.step(move.action)
+    audit.observe(studio.now, studio.nodes, actor, event)
+    if event is some(:returned(_)) { views += 1 }
   }
 
   expect views > 0
@@ -269,20 +293,15 @@ fn scan_without_steps(scan: Scan) -> Scan {
 
 test "desks act just the same when the clock says anything at all" (seed: u32, gives_up: Bool) {
   var rng = random.new(seed)
-  (nodes, assistants) = (rng.between(2, 4), rng.between(1, 3))
-  var studio = Studio(nodes, assistants, 2), twin = Studio(nodes, assistants, 2)
-  for _ in 0..200 {
-    desk = rng.below(studio.desks.size)
-    reachable = rng.sample(List.filled_by(nodes, node => Size(node)), rng.between(1, nodes))
-    for _ in 0..rng.below(if desk < assistants { 40 } else { 10 }) {
-      action = studio.unkind_action(edit rng, desk, reachable, gives_up)
-      twin.now = rng.below(studio.now + 1)
-      _ = studio.step(action)
-      _ = twin.step(action)
-      expect task_without_steps(twin.desks[desk].task)
-        == task_without_steps(studio.desks[desk].task)
-      expect twin.sent == studio.sent
-    }
+  schedule = unkind_schedule(edit rng, gives_up, turns: 200, assistant_limit: 40, reader_limit: 10)
+  var studio = copy schedule.studio, twin = copy schedule.studio
+  for move in schedule.moves {
+    twin.now = rng.below(studio.now + 1)
+    _ = studio.step(move.action)
+    _ = twin.step(move.action)
+    expect task_without_steps(twin.desks[move.desk].task)
+      == task_without_steps(studio.desks[move.desk].task)
+    expect twin.sent == studio.sent
   }
 }
 
