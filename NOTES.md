@@ -22,20 +22,14 @@ since nothing happens unless a line says so.
 9. Every sentence of my script outside a comment is read, whichever line endings I use.
 
 ## Other rules
-**The work**
+**Disks**
 
-- The pages are split into one batch for each assistant, in order. Each assistant's batch is toned
-  by the next, and the last one's by the first. A lone assistant does both jobs.
-- A page takes five updates: inking, handing on, receiving, striking off and toning. The inker marks
-  it as handed on, the next assistant receives it, and only then does the inker strike it off.
-- Assistants' views are printed as well as readers'.
 - A node saves a record to disk before it answers, and a desk saves an update, and the number of
   each round of messages, before it sends them. A node may fail for good, but it never comes back
   empty.
 
 **Options**
 
-- The same options and script give the same run.
 - Counts of pages, desks and nodes have to fit in 32 bits.
 - `--loss` and `--repeats` stop at 99, since a run would never end at 100. Only a message that
   isn't lost is repeated, and a repeat may itself be lost or repeated.
