@@ -153,6 +153,8 @@ pub fn Studio.step(edit self, action: Action) -> Event? {
   claim an_awaited_reply_counts(old self, action, result, self)
 
   @pass_time()
+
+  // Delivering a request redoes the moment that has just been added.
   prove @past.before_now() == old @past
   match action {
     :ask(desk) => @ask(desk)
@@ -189,6 +191,8 @@ fn Studio.ask(edit self, desk: Size) -> Event? {
 }
 
 fn Studio.publish(edit self, desk: Size, progress: Progress) -> Event? {
+  claim @past.extends((old @past).before_now()) and updates_are_recorded(old self, result, self)
+
   event: Event = match try @desks[desk].publish(progress) {
     :repeated(record) => :repeated(record)
     :new(record) => {
@@ -245,6 +249,7 @@ fn Studio.restart(edit self, machine: Machine) -> Event? {
 // A request goes to its node, and a reply to its desk. Either is lost if that machine is down.
 fn Studio.deliver(edit self, message: Message) -> Event? {
   proved require message.is_sound(@past, @desks), @can_still_serve(message)
+  claim @past.extends((old @past).before_now()) and updates_are_recorded(old self, result, self)
 
   match message.body {
     :request(request) => {
